@@ -64,14 +64,19 @@ pub fn Landing.tonnes_on(self, day: Day) -> Tonnes {
   (@corrections.last_where(it => it.received <= day) else @report).tonnes
 }
 
-// The landing as it was known on a day, by which it has to have been reported.
-pub fn Landing.as_of(self, day: Day) -> Landing {
-  require @report.received <= day
+// The landing as it was known on a day, or none if it hadn't been reported yet.
+pub fn Landing.as_of(self, day: Day) -> Landing? {
+  claim (result is none) == (day < @report.received)
+  claim if result is some(known) {
+    known.fleet == @fleet
+      and known.fished == @fished
+      and known.report == @report
+      and known.corrections == @corrections.filter(it => it.received <= day)
+  }
 
-  claim result.fleet == @fleet and result.fished == @fished and result.report == @report
-  claim result.corrections == @corrections.filter(it => it.received <= day)
-  claim result.latest().received <= day
-  claim result.tonnes() == @tonnes_on(day)
+  claim if result is some(known) { known.latest().received <= day }
+  claim if result is some(known) { known.tonnes() == @tonnes_on(day) }
 
+  if day < @report.received { return none }
   Landing { ..self, corrections: @corrections.filter(it => it.received <= day) }
 }

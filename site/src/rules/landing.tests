@@ -14,7 +14,8 @@ test "a figure counts from the day that it arrives until the day that it's repla
 }
 
 test "looking back leaves no trace of a later correction" {
+  expect twice_corrected().as_of(13) is none
   expect twice_corrected().as_of(29) == Landing(:calder, 10, Figure { received: 14, tonnes: 80 })
-  expect twice_corrected().as_of(30).corrections == [Figure { received: 30, tonnes: 95 }]
+  expect twice_corrected().as_of(30)?.corrections == [Figure { received: 30, tonnes: 95 }]
   expect twice_corrected().as_of(50) == twice_corrected()
 }

@@ -1,0 +1,45 @@
+// Seasons for the tests of the rules: one that's small enough to work out by hand, and any number
+// that are generated.
+import ./fleet { Fleet }
+import ./landing { Figure, Landing }
+import ./season { Season, Terms }
+
+pub fn landed(fleet: Fleet, fished: Int, figures: [(Int, Int)]) -> Landing {
+  (received, tonnes) = figures[0]
+  var landing = Landing(fleet, fished, Figure { received, tonnes })
+  for figure in figures[1..] {
+    landing.correct(Figure { received: figure.0, tonnes: figure.1 })
+  }
+
+  landing
+}
+
+// It runs from day 100 to day 119, with a quota of 100 t. Each pair is a day and a weight.
+pub fn small_season() -> Season {
+  var season = Season(Terms { year: 1970, opens: 100, ends: 119, quota: 100 }, 200)
+  season.add(landed(:skerry, 100, [(101, 30)]))
+  season.add(landed(:meridian, 101, [(115, 50), (130, 65)]))
+  season.add(landed(:calder, 103, [(106, 40), (108, 35)]))
+  season.add(landed(:skerry, 107, [(107, 20)]))
+  season.add(landed(:calder, 109, [(110, 25), (112, 21)]))
+  season.add(landed(:meridian, 110, [(125, 10)]))
+  season
+}
+
+pub type Few = Int where 0 <= it <= 14
+pub data Sample { fleet: Fleet, day: Few, delay: Few, tonnes: Few, corrections: List<(Few, Few)> }
+
+// It runs from day 100 to day 119, with a quota of 25 t, so that days and totals often tie.
+pub fn season_of(samples: [Sample]) -> Season {
+  var season = Season(Terms { year: 1970, opens: 100, ends: 119, quota: 25 }, 1_000_000)
+  for sample in samples {
+    var figures: List<(Int, Int)> = [(100 + sample.day + sample.delay, sample.tonnes)]
+    for correction in sample.corrections {
+      figures.push((figures[figures.size - 1].0 + 1 + correction.0, correction.1))
+    }
+
+    season.add(landed(sample.fleet, 100 + sample.day, figures))
+  }
+
+  season
+}
