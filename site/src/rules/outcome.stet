@@ -1,0 +1,41 @@
+// How a season turned out against its quota, or would have under a reporting deadline.
+import ./calendar { Day }
+import ./season { Season, caught }
+import ./tally { Deadline, closes_on, closing_day, on_the_books }
+
+pub data Outcome { closed: Day?, tonnes: Int, overshoot: Int }
+
+// Under a deadline, the boats fish just as they did until the earlier closure, and then stop.
+pub fn outcome(season: Season, deadline: Deadline?) -> Outcome {
+  claim closes_on(season, deadline, result.closed)
+  claim result.tonnes == caught(season.landings, result.closed else season.terms.ends)
+  claim result.overshoot == max(result.tonnes - season.terms.quota, 0)
+
+  closed = closing_day(season, deadline)
+  tonnes = season.catch_through(closed else season.terms.ends)
+  Outcome { closed, tonnes, overshoot: max(tonnes - season.terms.quota, 0) }
+}
+
+// Where a catch came from: what was on the books on the last day of fishing, the first reports that
+// came after it, and the net effect of the corrections that came after it.
+pub data Breakdown { on_the_day: Int = 0, late_reports: Int = 0, corrections: Int = 0 }
+
+pub fn breakdown(season: Season, last_day: Day) -> Breakdown {
+  claim result.on_the_day == on_the_books(season.landings, last_day, none)
+  claim result.on_the_day + result.late_reports + result.corrections
+    == caught(season.landings, last_day)
+
+  var parts = Breakdown {}
+  for landing in season.landings {
+    if last_day < landing.fished { continue }
+    if last_day < landing.report.received {
+      parts.late_reports += landing.report.tonnes
+      parts.corrections += landing.tonnes() - landing.report.tonnes
+    } else {
+      parts.on_the_day += landing.tonnes_on(last_day)
+      parts.corrections += landing.tonnes() - landing.tonnes_on(last_day)
+    }
+  }
+
+  parts
+}

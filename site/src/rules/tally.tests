@@ -1,0 +1,40 @@
+import ./samples { Few, Sample, landed, season_of, small_season }
+import ./season { Terms }
+
+test "the tally follows the day of each report, and not the day of fishing" {
+  expect tally(small_season(), none)[..13] == [0, 30, 30, 30, 30, 30, 70, 90, 85, 85, 110, 110, 106]
+  expect tally(small_season(), 2)[..7] == [0, 30, 30, 80, 80, 120, 120]
+}
+
+test "a deadline closes the fishery sooner, once it's short enough to matter" {
+  expect closing_day(small_season(), none) == 110
+  closures = [0, 2, 5, 6, 8, 9, 60].map(days => closing_day(small_season(), days) else 0)
+  expect closures == [103, 105, 106, 107, 109, 110, 110]
+}
+
+test "a closure isn't known before it happens" {
+  expect closing_day(small_season().as_of(109), none) is none
+  expect closing_day(small_season().as_of(110), none) == 110
+}
+
+test "reaching the quota exactly closes it, and a later correction doesn't reopen it" {
+  var season = Season(Terms { year: 1970, opens: 0, ends: 9, quota: 100 }, 9)
+  expect closing_day(season, none) is none
+  season.add(landed(:skerry, 1, [(2, 100), (3, 60)]))
+  expect closing_day(season, none) == 2
+}
+
+test "each day's tally is the whole catch as it was known that day" (samples: List<Sample>) {
+  season = season_of(samples)
+  for day, total in tally(season, none) {
+    expect total == season.as_of(100 + day).catch_through(119)
+  }
+}
+
+test "later reports never move a replayed closure back" (samples: List<Sample>, a: Few, days: Few) {
+  season = season_of(samples)
+  if closing_day(season.as_of(105 + a), days) is some(early) {
+    expect early <= 105 + a
+    expect (closing_day(season, days) else 999) <= early
+  }
+}
