@@ -1,0 +1,113 @@
+// Invents twenty seasons of landings. The same seed always gives the same history.
+import math { pi }
+import random { Rng }
+import ./archive { Archive }
+import ./calendar { Day, date_of, day_of }
+import ./fleet { Fleet }
+import ./landing { Figure, Landing }
+import ./season { Season, Terms }
+import ./tally { closing_day }
+
+pub const first_year = 2006
+pub const last_year = 2025
+pub const first_day: Day = day_of(first_year, 1, 1)
+pub const last_fishing_day: Day = day_of(last_year, 12, 31)
+
+// The record runs on for a year, which is long enough for the last correction to come in.
+pub const last_day: Day = day_of(last_year + 1, 12, 31)
+
+// A fleet's share of the fishing, which drifts from the first season to the last.
+table shares(fleet: Fleet) -> (F64, F64) {
+  :skerry   => (0.16, 0.09)
+  :norvik   => (0.24, 0.18)
+  :calder   => (0.26, 0.17)
+  :tessaly  => (0.18, 0.20)
+  :meridian => (0.16, 0.36)
+}
+
+// What a landing usually weighs, how often a figure is corrected, and what that tends to add to it.
+data Habits { tonnes: F64, corrected: F64, bias: F64 }
+
+table habits(fleet: Fleet) -> Habits {
+  :skerry   => Habits { tonnes: 20.0, corrected: 0.08, bias: 0.0 }
+  :norvik   => Habits { tonnes: 50.0, corrected: 0.20, bias: -0.03 }
+  :calder   => Habits { tonnes: 50.0, corrected: 0.25, bias: 0.05 }
+  :tessaly  => Habits { tonnes: 45.0, corrected: 0.30, bias: 0.08 }
+  :meridian => Habits { tonnes: 85.0, corrected: 0.45, bias: 0.16 }
+}
+
+pub fn invent(seed: Int) -> Archive {
+  var rng = random.new(seed), archive = Archive(last_day), quota = 20_000
+  for year in first_year..=last_year {
+    quota = (quota + 500 * rng.between(-3, 3)).clamp(15_000, 25_000)
+    terms = Terms { year, opens: day_of(year, 1, 1), ends: day_of(year, 12, 31), quota }
+    archive.add(stopped_at_closure(fish_all_year(edit rng, terms)))
+  }
+
+  archive
+}
+
+// What would be landed if the fishery were never closed.
+fn fish_all_year(edit rng: Rng, terms: Terms) -> Season {
+  // In a good year the quota could be caught twice over, and in a poor one just once.
+  daily_tonnes = F64(terms.quota) / 365.0 * (1.15 + 1.15 * rng.float())
+  era = F64(terms.year - first_year) / F64(last_year - first_year)
+  var season = Season(terms, last_day)
+  for day in terms.opens..=terms.ends {
+    weather = 0.8 + 0.3 * (pi * F64(day - terms.opens) / 365.0).sin()
+    for fleet in Fleet.all {
+      (early, late) = shares(fleet)
+      landings = daily_tonnes * weather * (early + (late - early) * era) / habits(fleet).tonnes
+      for _ in 0..2 {
+        if rng.chance(landings / 2.0) { season.add(land(edit rng, fleet, day)) }
+      }
+    }
+  }
+
+  season
+}
+
+// Nothing is reported before it's fished, so leaving out the later landings can't move the closure.
+fn stopped_at_closure(season: Season) -> Season {
+  closed = closing_day(season, none) else season.terms.ends
+  var stopped = Season(season.terms, season.known_on)
+  for landing in season.landings {
+    if landing.fished <= closed { stopped.add(landing) }
+  }
+
+  stopped
+}
+
+fn land(edit rng: Rng, fleet: Fleet, fished: Day) -> Landing {
+  usual = habits(fleet)
+  received = fished + delay(edit rng, fleet, fished)
+  tonnes = whole_tonnes(usual.tonnes * (0.5 + rng.float()))
+  var landing = Landing(fleet, fished, Figure { received, tonnes })
+  while landing.corrections.size < 2 and rng.chance(usual.corrected) {
+    corrected = whole_tonnes(F64(landing.tonnes()) * (1.0 + usual.bias + 0.12 * rng.normal()))
+    if corrected == landing.tonnes() { break }
+    wait = rng.between(10, 70)
+    landing.correct(Figure { received: landing.latest().received + wait, tonnes: corrected })
+  }
+
+  landing
+}
+
+fn whole_tonnes(weight: F64) -> Int { weight.round().to_int_clamped(1, 1000) }
+
+// How many days a first report takes, as Fleet's `habit` describes it.
+fn delay(edit rng: Rng, fleet: Fleet, fished: Day) -> Int {
+  date = date_of(fished)
+  match fleet {
+    :skerry => straggle(edit rng, 1.5)
+    :norvik => 3 + straggle(edit rng, 6.0)
+    :calder => 8 - date.weekday() + 3 + 7 * straggle(edit rng, 1.6)
+    :tessaly => date.year_month().last_day().day - date.day + 20 + straggle(edit rng, 4.0)
+    :meridian => rng.between(20, 55) + rng.between(10, 55)
+  }
+}
+
+// A wait that's usually shorter than `scale`, but now and then as much as five times that.
+fn straggle(edit rng: Rng, scale: F64) -> Int {
+  (scale * min(-(1.0 - rng.float()).ln(), 5.0)).floor().to_int_clamped(0, 60)
+}
