@@ -1,0 +1,56 @@
+// Estimates what had been caught but not yet reported, from an archive and nothing else.
+import ./archive { Archive }
+import ./calendar { Day }
+import ./delays { Delays, learn }
+import ./fleet { Fleet }
+import ./season { Season }
+import ./tally { closing_day }
+
+// In judging a fleet's pace, each day counts for this much of the day after it. That halves the
+// weight of a day in ten weeks.
+const fading = 0.99
+
+// On opening day, last season's pace counts as much as this many fully reported days.
+const days_of_precedent = 15.0
+
+// The last day on which there can have been any fishing so far.
+pub fn last_fished(season: Season) -> Day {
+  closing_day(season, none) else min(season.known_on, season.terms.ends)
+}
+
+// For each day of the season, the tonnes that a fleet is thought to have fished up to that day and
+// not reported. A day is missing the fleet's pace, times the share of reports that take longer than
+// they've had. Corrections aren't foreseen.
+pub fn running_unreported(archive: Archive, season: Season, fleet: Fleet) -> List<Int> {
+  terms = season.terms
+  delays = learn(archive, fleet, terms.year) else return List.filled(terms.days(), 0)
+  last_day = last_fished(season)
+  precedent = archive.season(terms.year - 1).map(before => pace(before, fleet, delays, none))
+  daily_tonnes = pace(season, fleet, delays, precedent)
+
+  var running = List<Int>(), missing = 0.0
+  for day in terms.opens..=terms.ends {
+    if day <= last_day {
+      missing += daily_tonnes * (1.0 - delays.share_within(season.known_on - day))
+    }
+
+    running.push(missing.round().to_int() else panic("the estimate isn't a number"))
+  }
+
+  running
+}
+
+// The tonnes that a fleet has lately been landing in a day. A day whose reports are only half in
+// counts as half a day, so that silence about last week isn't mistaken for a poor catch.
+fn pace(season: Season, fleet: Fleet, delays: Delays, precedent: F64?) -> F64 {
+  running = season.running_catch(fleet)
+  var days = if precedent is none { 0.0 } else { days_of_precedent }
+  var tonnes = days * (precedent else 0.0)
+  for at in 0..=last_fished(season) - season.terms.opens {
+    landed = running[at] - (if at == 0 { 0 } else { running[at - 1] })
+    tonnes = tonnes * fading + F64(landed)
+    days = days * fading + delays.share_within(season.known_on - season.terms.opens - at)
+  }
+
+  if days > 0.0 { tonnes / days } else { 0.0 }
+}
