@@ -22,6 +22,8 @@ pub fn last_fished(season: Season) -> Day {
 // not reported. A day is missing the fleet's pace, times the share of reports that take longer than
 // they've had. Corrections aren't foreseen.
 pub fn running_unreported(archive: Archive, season: Season, fleet: Fleet) -> List<Int> {
+  claim result.size == season.terms.days()
+
   terms = season.terms
   delays = learn(archive, fleet, terms.year) else return List.filled(terms.days(), 0)
   last_day = last_fished(season)

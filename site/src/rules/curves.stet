@@ -1,0 +1,60 @@
+// A season's running catch, reported and estimated, for each fleet and for all of them together.
+// The season's chart and its table of fleets are both read from this.
+import ./archive { Archive }
+import ./estimate { running_unreported }
+import ./fleet { Fleet }
+import ./season { Season, caught, caught_by, fleets_add_up }
+
+// Each list has the total so far for each day of the season, counted from 0.
+pub data Curve { reported: List<Int>, unreported: List<Int> }
+
+pub fn Curve.likely(self, day: Int) -> Int { @reported[day] + @unreported[day] }
+
+// `fleets` is in the order of `Fleet.all`.
+pub data Curves { fleets: List<Curve>, overall: Curve }
+
+pub fn curves(archive: Archive, season: Season) -> Curves {
+  spec days = season.terms.days()
+  claim result.fleets.size == Fleet.all.size
+  claim every at, fleet in Fleet.all {
+    every day in 0..days {
+      result.fleets[at].reported[day] == caught_by(fleet, season.landings, season.terms.opens + day)
+    }
+  }
+
+  claim every day in 0..days {
+    result.overall.reported[day] == caught(season.landings, season.terms.opens + day)
+  }
+
+  // The fleets add up exactly to the overall catch, and so do their estimates.
+  claim every day in 0..days {
+    result.overall.reported[day] == result.fleets.sum(it => it.reported[day])
+      and result.overall.unreported[day] == result.fleets.sum(it => it.unreported[day])
+  }
+
+  fleets = Fleet.all.map(fleet => Curve {
+    reported: season.running_catch(fleet),
+    unreported: running_unreported(archive, season, fleet),
+  })
+
+  prove every day in 0..days {
+    fleets.sum(it => it.reported[day]) == caught(season.landings, season.terms.opens + day)
+  } by {
+    fleets_add_up(season.landings, season.terms.opens + day)
+  }
+
+  Curves { fleets, overall: add_up(fleets, season.terms.days()) }
+}
+
+pub fn add_up(parts: [Curve], days: Size) -> Curve {
+  claim result.reported.size == days and result.unreported.size == days
+  claim every day in 0..days {
+    result.reported[day] == parts.sum(it => it.reported[day])
+      and result.unreported[day] == parts.sum(it => it.unreported[day])
+  }
+
+  Curve {
+    reported: List.filled_by(days, day => parts.sum(it => it.reported[day])),
+    unreported: List.filled_by(days, day => parts.sum(it => it.unreported[day])),
+  }
+}
