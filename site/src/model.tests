@@ -1,0 +1,37 @@
+// A slow, plain model of what the page should show. It reads the invented landings' raw figures,
+// and shares no arithmetic with the rules.
+import test_tabs { BrowserTab, css }
+import time
+import ./rules/fleet { Fleet }
+import ./rules/invent { invent }
+import ./rules/landing { Landing }
+import ./rules/season { Season }
+
+pub fn day(date: Str) -> Int {
+  (time.Date.parse(date) else panic("that isn't a date")).day_number()
+}
+
+pub fn whole_season(year: Int) -> Season { invent(1).seasons[year - 2006] }
+
+pub fn weight(landing: Landing, known: Int) -> Int {
+  var tonnes = 0
+  for figure in [landing.report] + landing.corrections {
+    if figure.received <= known { tonnes = figure.tonnes }
+  }
+
+  tonnes
+}
+
+pub fn reported(season: Season, fished: Int, known: Int, fleet: Fleet? = none) -> Int {
+  season.landings
+    .filter(it => it.fished <= fished and it.fleet == (fleet else it.fleet))
+    .sum(it => weight(it, known))
+}
+
+// The last point of a path that `plot` drew, as its x and y.
+pub fn last_point(tab: BrowserTab, selector: Str) -> (Int, Int) {
+  path = tab.attribute(css(selector), "d") else panic("it isn't a path")
+  point = path.words().list().last_where(word => word.has(',')) else panic("it has no points")
+  (x, y) = point.replace("L", "").replace("M", "").cut(',')
+  (x.to_int() else panic("x isn't a number"), y?.to_int() else panic("y isn't a number"))
+}

@@ -1,0 +1,69 @@
+// The two cursors, each as a date to type and a slider that spans the whole record.
+import time
+import ../desk
+import ../rules/calendar { Day, date_of, full_date }
+import ../rules/invent { first_day, last_day, last_fishing_day }
+
+pub view Cursors() {
+  <section class="cursors" aria-label="Cursors">
+    <Cursor
+      class="known"
+      name="Date known"
+      day={desk.known}
+      latest={last_day}
+      on.move={desk.set_known(value)}
+    />
+    <Cursor
+      class="fished"
+      name="Date fished"
+      day={desk.fished}
+      latest={last_fishing_day}
+      on.move={desk.set_fished(value)}
+    />
+  </section>
+}
+
+view Cursor(name: Str, day: Day, latest: Day, on.move: Day, ...div) {
+  // A date that's half typed can be far outside the record, so it waits here until it's inside.
+  var typed: time.Date? = date_of(day)
+  var day_before_typing = day
+
+  live wanted = @typed?.day_number()
+  live is_in_record = @wanted is some(it) and first_day <= it <= latest
+
+  task follow_cursor {
+    restart on day
+
+    @typed = date_of(day)
+  }
+
+  // Typing passes through other dates on the way, so a bad entry goes back to where it began.
+  fn put_back() {
+    on.move(@day_before_typing)
+    @typed = date_of(@day_before_typing)
+  }
+
+  <div class="rail" ...>
+    <label>
+      <span>{name}</span>
+      <input
+        type="date"
+        min="{date_of(first_day)}"
+        max="{date_of(latest)}"
+        value={edit @typed}
+        on.focus={@day_before_typing = day}
+        on.input={if @is_in_record { on.move(@wanted else day) }}
+        on.blur={if not @is_in_record { put_back() }}
+      />
+    </label>
+    <input
+      type="range"
+      aria-label="{name} slider"
+      aria-valuetext={full_date(day)}
+      min={first_day}
+      max={last_day}
+      value={day}
+      on.input={on.move(value)}
+    />
+  </div>
+}
