@@ -16,15 +16,23 @@
   --estimate-text: light-dark(#8f5a00, #efbb58);
   --deadline: light-dark(#7336c4, #c4a1ff);
 
+  --skerry: light-dark(#3a7d96, #24566b);
+  --norvik: light-dark(#6aa5c4, #39789b);
+  --calder: light-dark(#58aa9c, #2b7f73);
+  --tessaly: light-dark(#9acfb8, #539c83);
+  --meridian: light-dark(#b4c6de, #6c85ad);
+
   --font-heading: "Iowan Old Style", "Palatino Linotype", Palatino, Georgia, "Liberation Serif", serif;
   --radius: 6px;
   --gutter: clamp(1rem, 3vw, 2.5rem);
 }
 
-body { background: var(--paper); color: var(--ink); font-variant-numeric: tabular-nums }
+html, body { background: var(--paper); color: var(--ink); font-variant-numeric: tabular-nums }
 main { max-width: 92rem; margin-inline: auto; padding: 0 var(--gutter) 3rem }
 h1, h2, h3, p { margin: 0 }
+h2, h3 { font-family: var(--font-heading) }
 h2 { font-size: 1.35rem }
+h3 { font-size: 1.15rem }
 hgroup p { color: var(--muted-foreground) }
 
 .masthead { display: flex; flex-wrap: wrap; gap: 0.75rem 2rem; align-items: center; justify-content: space-between; padding-block: 1.25rem 1rem }
@@ -32,6 +40,14 @@ hgroup p { color: var(--muted-foreground) }
 
 /* The strip and the sliders share these columns, so that a thumb sits under its date. */
 .rail { display: grid; grid-template-columns: 15rem minmax(0, 1fr); column-gap: 1.5rem }
+
+.panel { margin-top: 1rem; padding: 1.1rem 1.25rem; border: 1px solid var(--rule); border-radius: 10px; background: var(--sheet) }
+
+.fleet-skerry { --fleet: var(--skerry) }
+.fleet-norvik { --fleet: var(--norvik) }
+.fleet-calder { --fleet: var(--calder) }
+.fleet-tessaly { --fleet: var(--tessaly) }
+.fleet-meridian { --fleet: var(--meridian) }
 
 .known { --cursor: var(--known) }
 .fished { --cursor: var(--fished) }
@@ -41,7 +57,33 @@ hgroup p { color: var(--muted-foreground) }
 .layer { position: absolute; inset: 0; width: 100%; height: 100%; max-width: none; pointer-events: none }
 .layer path { vector-effect: non-scaling-stroke; stroke-linejoin: round }
 .hatched { mask-image: repeating-linear-gradient(135deg, #000 0 2px, #0005 2px 5px) }
-.estimate { fill: var(--estimate) }
+.estimate { fill: var(--estimate); background: var(--estimate) }
+
+.chart { padding-left: 3rem; container-type: inline-size }
+.plot { position: relative }
+.plot > * { pointer-events: none }
+.drag-area { position: relative; cursor: ew-resize; touch-action: pan-y; user-select: none }
+
+/* The days that are still to come. */
+.unknown { position: absolute; inset: 0; background: radial-gradient(var(--rule) 1px, transparent 1.3px) right top / 6px 6px; pointer-events: none }
+
+.gridline { position: absolute; inset-inline: 0; border-top: 1px solid color-mix(in srgb, var(--rule) 60%, transparent) }
+.gridline span { position: absolute; right: calc(100% + 0.5rem); translate: 0 -50%; white-space: nowrap }
+.months { position: relative; height: 1.5rem }
+.months span { position: absolute; top: 0; padding: 0.2rem 0 0 0.25rem; border-left: 1px solid var(--rule) }
+.gridline span, .months span { color: var(--muted-foreground); font-size: 0.75rem }
+
+.pin { position: absolute; z-index: 1; width: 12px; height: 12px; translate: -50% 50%; border: 2px solid var(--sheet); border-radius: 50%; background: currentColor }
+.pin span { position: absolute; padding: 0.05rem 0.4rem; border-radius: 4px; background: var(--sheet); box-shadow: 0 0 0 1px currentColor; font-size: 0.8rem; font-weight: 600; white-space: nowrap }
+
+.legend { display: flex; flex-wrap: wrap; gap: 0.2rem 1.1rem; margin: 0; padding: 0; color: var(--muted-foreground); font-size: 0.8rem; list-style: none }
+.legend li { display: flex; align-items: center; gap: 0.4rem; margin: 0 }
+.swatch { flex: none; display: inline-block; width: 0.85rem; height: 0.85rem; border-radius: 2px }
+.swatch.stroke { width: 1.1rem; height: 0; border-top: 2.5px solid; border-radius: 0 }
+
+@container (max-width: 28rem) {
+  .months span:nth-child(even) { display: none }
+}
 
 @media (max-width: 52rem) {
   .rail { grid-template-columns: minmax(0, 1fr) }

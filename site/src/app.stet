@@ -1,4 +1,5 @@
 import ./views/cursors { Cursors }
+import ./views/season_panel { SeasonPanel }
 import ./views/strip { Strip }
 
 view Page() {
@@ -14,5 +15,6 @@ view Page() {
     </header>
     <Strip/>
     <Cursors/>
+    <SeasonPanel/>
   </main>
 }

@@ -13,6 +13,9 @@ pub var fished: Day = day_of(2021, 7, 24)
 pub live archive = @history.as_of(@known)
 pub live year = year_of(@fished)
 
+// Nothing can be known of fishing that's still to come.
+pub live through: Day = min(@fished, @known)
+
 pub fn set_known(day: Day) { @known = day.clamp(first_day, last_day) }
 
 pub fn set_fished(day: Day) { @fished = day.clamp(first_day, last_fishing_day) }

@@ -35,3 +35,14 @@ pub fn last_point(tab: BrowserTab, selector: Str) -> (Int, Int) {
   (x, y) = point.replace("L", "").replace("M", "").cut(',')
   (x.to_int() else panic("x isn't a number"), y?.to_int() else panic("y isn't a number"))
 }
+
+pub fn tonnes_in(text: Str) -> Int {
+  text.replace(",", "").replace(" t", "").replace("−", "-").to_int()
+    else panic("that isn't a weight")
+}
+
+// Moves the pointer to a fraction of the way across an element.
+pub fn point_across(tab: BrowserTab, selector: Str, fraction: F64) {
+  box = tab.bounding_box(css(selector))
+  tab.point_at(css(selector), box.width * fraction, box.height / 2.0)
+}

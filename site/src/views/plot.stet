@@ -28,6 +28,11 @@ pub fn area(values: [Int]) -> Text {
   if values.is_empty() { "" } else { "{line(values)} V0 H0 Z" }
 }
 
+// The part of the area under a line that's above `floor`.
+pub fn band(values: [Int], floor: Int) -> Text {
+  if values.all(y => y <= floor) { "" } else { "{line(values.map(y => max(y, floor)))} V{floor} Z" }
+}
+
 // One layer of a chart, whose children are drawn with y upward, from 0 to `top`.
 pub view Layer(right: Int, top: Int, children: view(), ...svg) {
   <svg
@@ -43,5 +48,6 @@ pub view Layer(right: Int, top: Int, children: view(), ...svg) {
 
 expect line([0, 5, 5, 5, 5, 9]) == "M0,0 L1,5 L4,5 L5,9"
 expect area([3, 4]) == "M0,3 L1,4 V0 H0 Z" and area([]) == ""
+expect band([1, 6], 4) == "M0,4 L1,6 V4 Z" and band([1, 4], 4) == ""
 expect percent_along(15, 10, 30) == 25.0 and percent_along(99, 10, 30) == 100.0
 expect value_at(50.0, 200.0, 10, 30) == 15

@@ -15,13 +15,7 @@ button.tile[aria-pressed="true"] { background: var(--sheet); box-shadow: inset 0
 .over { fill: var(--over) }
 .within { fill: var(--catch) }
 
-/* The days that are still to come. */
-.unknown {
-  position: absolute;
-  inset: 0 0 1.35rem;
-  background: radial-gradient(var(--rule) 1px, transparent 1.3px) right top / 6px 6px;
-  pointer-events: none;
-}
+.unknown, .cursor { inset-block: 1.3rem 1.35rem }
 
 @container (max-width: 46rem) {
   .excess { display: none }

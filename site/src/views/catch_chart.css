@@ -1,0 +1,33 @@
+.chart { flex: 1; display: flex; flex-direction: column }
+.plot { flex: 1; min-height: clamp(15rem, 38vh, 28rem) }
+.plot .cursor.fished { bottom: -1.5rem }
+
+path.fleet { fill: var(--fleet) }
+path.excess { fill: var(--over) }
+.swatch.excess { background: var(--over) }
+.swatch.fleets { background: linear-gradient(var(--meridian) 33%, var(--calder) 0 67%, var(--skerry) 0) }
+.tally { color: var(--ink) }
+path.tally { fill: none; stroke: currentColor; stroke-width: 2 }
+
+.quota { position: absolute; inset-inline: 0; border-top: 1.5px solid var(--over) }
+.quota span { position: absolute; bottom: 2px; left: 0.4rem; color: var(--over); font-size: 0.8rem; font-weight: 600 }
+.closure { color: var(--ink) }
+.closure :global(span) { top: 0.9rem; left: 0.6rem }
+
+.lane { height: 1.7rem }
+.handle {
+  position: absolute;
+  inset-block: 0;
+  display: flex;
+  gap: 0.35em;
+  align-items: center;
+  padding-inline: 0.6rem;
+  border-radius: 4px;
+  background: var(--cursor);
+  color: var(--sheet);
+  font-size: 0.8rem;
+  white-space: nowrap;
+  cursor: grab;
+}
+.handle::before { content: ""; width: 6px; height: 0.75rem; margin-right: 0.2rem; border-inline: 2px dotted; opacity: 0.6 }
+.handle:active { cursor: grabbing }

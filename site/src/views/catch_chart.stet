@@ -1,0 +1,133 @@
+// A season's running catch as it was known, with a handle for each cursor.
+import ../desk
+import ../rules/calendar { Day, full_date, short_date }
+import ../rules/curves { Curves, add_up }
+import ../rules/fleet { Fleet }
+import ../rules/season { Season, Terms }
+import ../rules/tally { closing_day, tally }
+import ./axes { Gridlines, Months, Pin }
+import ./drag { DragArea }
+import ./plot { Layer, area, band, line, percent_along }
+import ./words { tonnes }
+
+pub view CatchChart(season: Season, curves: Curves) {
+  live terms = season.terms
+  live right = @terms.days() - 1
+
+  // The scale comes from what's known too, or it would give away how the season ends.
+  live top = max(@terms.quota * 140, curves.overall.likely(@right) * 104) / 100
+
+  <div class="chart">
+    <Handle
+      class="known"
+      name="Known"
+      terms={@terms}
+      day={desk.known}
+      on.move={desk.set_known(value)}
+    />
+    <DragArea
+      class="plot"
+      id="catch-plot"
+      role="img"
+      aria-label="The running catch of {@terms.year}, as known on {full_date(desk.known)}"
+      first={@terms.opens}
+      last={@terms.ends}
+      day={desk.known}
+      on.move={desk.set_known(value)}
+    >
+      <Gridlines top={@top} step={5000}/>
+      <Catch season={season} curves={curves} top={@top}/>
+      <Closure season={season} top={@top}/>
+      <div class="unknown" style.left="{across(@terms, desk.known)}%"></div>
+      <div class="cursor fished" style.left="{across(@terms, desk.fished)}%"></div>
+      if desk.known <= @terms.ends {
+        <div class="cursor known" style.left="{across(@terms, desk.known)}%"></div>
+      }
+    </DragArea>
+    <Months terms={@terms}/>
+    <Handle
+      class="fished"
+      name="Fished"
+      terms={@terms}
+      day={desk.fished}
+      on.move={desk.set_fished(value)}
+    />
+  </div>
+  <Legend/>
+}
+
+fn across(terms: Terms, day: Day) -> F64 { percent_along(day, terms.opens, terms.ends) }
+
+// How many of the season's days had come by the date known.
+fn days_shown(season: Season) -> Int {
+  min(season.known_on, season.terms.ends) - season.terms.opens + 1
+}
+
+view Catch(season: Season, curves: Curves, top: Int) {
+  live right = season.terms.days() - 1
+  live shown = days_shown(season)
+  live reported = curves.overall.reported[..@shown].list()
+
+  <Layer class="hatched" right={@right} top={top}>
+    <path class="estimate" d={area(List.filled_by(@shown, day => curves.overall.likely(day)))}/>
+  </Layer>
+  <Layer right={@right} top={top}>
+    // Each fleet is drawn over those that are stacked above it.
+    for at, fleet in reverse Fleet.all key at {
+      <path
+        class="fleet fleet-{fleet.name}"
+        d={area(add_up(curves.fleets[..at + 1], @shown).reported)}
+      />
+    }
+    <path class="excess" d={band(@reported, season.terms.quota)}/>
+  </Layer>
+}
+
+view Closure(season: Season, top: Int) {
+  live terms = season.terms
+  live height = percent_along(@terms.quota, 0, top)
+
+  <div class="quota" style.bottom="{@height}%"><span>"Quota {tonnes(@terms.quota)}"</span></div>
+  <Layer right={@terms.days() - 1} top={top}>
+    <path class="tally" d={line(tally(season, none)[..days_shown(season)])}/>
+  </Layer>
+  if closing_day(season, none) is some(closed) {
+    <Pin
+      class="closure"
+      x={across(@terms, closed)}
+      y={@height}
+      label="Closed {short_date(closed)}"
+    />
+  }
+}
+
+view Handle(name: Str, terms: Terms, day: Day, on.move: Day, ...div) {
+  live x = across(terms, day)
+
+  <div ...>
+    <DragArea
+      class="lane"
+      aria-hidden="true"
+      first={terms.opens}
+      last={terms.ends}
+      day={day}
+      on.move={on.move(value)}
+    >
+      <span class="handle" style.left="{@x}%" style.translate="{-@x}%">
+        "{name} "
+        <b>
+          if day > terms.ends { "{full_date(day)} →" } else { {short_date(day)} }
+        </b>
+      </span>
+    </DragArea>
+  </div>
+}
+
+view Legend() {
+  <ul class="legend">
+    <li><i class="swatch fleets"></i>"Reported, by fleet and date fished"</li>
+    <li><i class="swatch hatched estimate"></i>"Estimated, not yet reported"</li>
+    <li><i class="swatch excess"></i>"Over the quota"</li>
+    <li><i class="swatch stroke tally"></i>"Officials' tally on each day"</li>
+  </ul>
+}

@@ -1,0 +1,13 @@
+.season { display: grid; gap: 1.5rem 2rem }
+.season-main { display: flex; flex-direction: column; gap: 0.6rem; min-width: 0 }
+.season-main > header { display: flex; flex-wrap: wrap; gap: 0.5rem 2rem; justify-content: space-between; align-items: end }
+.season-main h2 { font-size: 1.6rem }
+
+.figures { display: flex; flex-wrap: wrap; gap: 0.25rem 1.5rem; margin: 0 }
+.figures > div { min-width: 6rem }
+.figures > div:last-child { min-width: 9.5rem }
+.figures dt { color: var(--muted-foreground); font-size: 0.8rem }
+.figures dd { margin: 0; font-size: 1.4rem; font-weight: 600; line-height: 1.25 }
+.figures .estimated dd { color: var(--estimate-text) }
+
+.unopened { display: grid; gap: 0.75rem; place-content: center; justify-items: center; min-height: 30rem; text-align: center }

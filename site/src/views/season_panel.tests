@@ -1,0 +1,91 @@
+import test_tabs { BrowserTab, css, open_blank_tab, open_tab }
+import ../model { day, last_point, point_across, reported, tonnes_in, whole_season }
+
+with test_tabs
+
+fn figures(tab: BrowserTab) -> List<Int> { tab.texts(css(".figures dd")).map(it => tonnes_in(it)) }
+
+test "the figures are for what was fished by one date and reported by the other" {
+  (fished, known) = each(
+    ("2021-07-24", "2021-08-14"),
+    ("2021-05-01", "2021-06-01"),
+    ("2021-05-01", "2026-12-31"),
+    ("2021-12-31", "2021-01-01"),
+  )
+  tab = open_tab("/")
+  tab.type("Date fished", fished)
+  tab.type("Date known", known)
+  shown = figures(tab)
+  expect shown[0] == reported(whole_season(2021), day(fished), day(known))
+  expect shown[2] == shown[0] + shown[1]
+  expect (shown[1] == 0) == (known == "2026-12-31")
+}
+
+test "the chart stacks the fleets up to the reported catch, with the estimate on top" {
+  tab = open_tab("/")
+  (season, known) = (whole_season(2021), day("2021-08-14"))
+  expect last_point(tab, "#catch-plot .fleet-skerry")
+    == (225, reported(season, known, known, fleet: :skerry))
+  expect last_point(tab, "#catch-plot .fleet-meridian") == (225, reported(season, known, known))
+  expect last_point(tab, "#catch-plot .excess") == (225, reported(season, known, known))
+  expect last_point(tab, "#catch-plot .estimate") == (225, figures(tab)[2])
+
+  // The tally is of what had been received on each day, and not of what had been fished.
+  tally = tab.attribute(css("#catch-plot .tally"), "d") else ""
+  expect tally.contains(" L204,{reported(season, known, day("2021-07-24"))} ")
+}
+
+test "the closure shows from the day that the tally reaches the quota" {
+  season = whole_season(2021)
+  expect reported(season, season.terms.ends, day("2021-07-23")) < season.terms.quota
+  expect reported(season, season.terms.ends, day("2021-07-24")) >= season.terms.quota
+
+  tab = open_tab("/")
+  tab.type("Date known", "2021-07-24")
+  expect tab.texts(css(".closure")) == ["Closed 24 Jul"]
+  tab.type("Date known", "2021-07-23")
+  expect tab.count(css(".closure")) == 0
+}
+
+test "a season that hadn't opened shows nothing, and offers a way on" {
+  tab = open_tab("/")
+  tab.type("Date known", "2020-12-31")
+  expect tab.is_visible("The 2021 season hasn't opened") and tab.count(css(".figures")) == 0
+  tab.click("Skip to the end of 2021")
+  expect tab.is_visible("Fished by 31 Dec, as known on 31 Dec 2021")
+}
+
+test "dragging across the chart moves the date known, and stops at its edge" {
+  tab = open_tab("/")
+  point_across(tab, "#catch-plot", 0.25)
+  expect tab.value("Date known") == "2021-08-14"
+  tab.pointer_down()
+  expect tab.value("Date known") == "2021-04-02"
+  point_across(tab, "#catch-plot", -0.03)
+  tab.pointer_up()
+  point_across(tab, "#catch-plot", 0.5)
+  expect (tab.value("Date known"), tab.value("Date fished")) == ("2021-01-01", "2021-07-24")
+}
+
+test "a handle is picked up where it is, and moves only its own date" {
+  tab = open_tab("/")
+  point_across(tab, ".fished .handle", 0.1)
+  tab.pointer_down()
+  expect tab.value("Date fished") == "2021-07-24"
+  point_across(tab, ".fished .lane", -0.06)
+  tab.pointer_up()
+  expect tab.value("Date fished") < "2021-01-15" and tab.value("Date known") == "2021-08-14"
+}
+
+test "a finger that scrolls the page over the chart leaves the date alone, but a tap sets it" {
+  tab = open_blank_tab()
+  tab.add_touch_screen()
+  tab.resize(390, 640)
+  tab.visit("/")
+  tab.finger_down(css("#catch-plot"), 40.0, 100.0)
+  tab.finger_move(css("#catch-plot"), 42.0, 20.0)
+  tab.finger_up()
+  expect tab.value("Date known") == "2021-08-14"
+  tab.tap(css("#catch-plot"))
+  expect tab.value("Date known") == "2021-07-02"
+}
