@@ -46,3 +46,23 @@ pub fn point_across(tab: BrowserTab, selector: Str, fraction: F64) {
   box = tab.bounding_box(css(selector))
   tab.point_at(css(selector), box.width * fraction, box.height / 2.0)
 }
+
+// Walks through the season a day at a time, adding up every report that would have been in.
+pub fn closure(season: Season, known: Int, deadline: Int = 9999) -> Int? {
+  received = season.landings.filter(it => it.report.received <= known)
+  for today in season.terms.opens..=min(season.terms.ends, known) {
+    total = received.sum(it => {
+      is_due = today - it.fished >= deadline
+      weight(it, if is_due { max(today, it.report.received) } else { today })
+    })
+
+    if total >= season.terms.quota { return today }
+  }
+
+  none
+}
+
+pub fn overshoot(season: Season, known: Int, deadline: Int = 9999) -> Int {
+  last_day = closure(season, known, deadline: deadline) else season.terms.ends
+  max(reported(season, last_day, known) - season.terms.quota, 0)
+}

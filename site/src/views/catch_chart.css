@@ -8,6 +8,10 @@ path.excess { fill: var(--over) }
 .swatch.fleets { background: linear-gradient(var(--meridian) 33%, var(--calder) 0 67%, var(--skerry) 0) }
 .tally { color: var(--ink) }
 path.tally { fill: none; stroke: currentColor; stroke-width: 2 }
+.replay { color: var(--deadline) }
+path.level { stroke: var(--sheet); stroke-width: 1.5; stroke-dasharray: 4 3 }
+.swatch.level { width: 1.1rem; background: repeating-linear-gradient(90deg, var(--sheet) 0 4px, transparent 0 7px) center / 100% 2px no-repeat var(--over) }
+.would-close :global(span) { right: 0.7rem; bottom: 0.8rem }
 
 .quota { position: absolute; inset-inline: 0; border-top: 1.5px solid var(--over) }
 .quota span { position: absolute; bottom: 2px; left: 0.4rem; color: var(--over); font-size: 0.8rem; font-weight: 600 }

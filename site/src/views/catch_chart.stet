@@ -3,6 +3,7 @@ import ../desk
 import ../rules/calendar { Day, full_date, short_date }
 import ../rules/curves { Curves, add_up }
 import ../rules/fleet { Fleet }
+import ../rules/outcome { outcome }
 import ../rules/season { Season, Terms }
 import ../rules/tally { closing_day, tally }
 import ./axes { Gridlines, Months, Pin }
@@ -37,6 +38,7 @@ pub view CatchChart(season: Season, curves: Curves) {
     >
       <Gridlines top={@top} step={5000}/>
       <Catch season={season} curves={curves} top={@top}/>
+      <Replay season={season} top={@top}/>
       <Closure season={season} top={@top}/>
       <div class="unknown" style.left="{across(@terms, desk.known)}%"></div>
       <div class="cursor fished" style.left="{across(@terms, desk.fished)}%"></div>
@@ -101,6 +103,29 @@ view Closure(season: Season, top: Int) {
   }
 }
 
+// The tally under the deadline, up to the closure that it would have brought, and then the level at
+// which the catch would have stopped.
+view Replay(season: Season, top: Int) {
+  live terms = season.terms
+  live replay = outcome(season, desk.deadline)
+  live last = min(@replay.closed else @terms.ends, season.known_on) - @terms.opens
+
+  <Layer right={@terms.days() - 1} top={top}>
+    <path class="tally replay" d={line(tally(season, desk.deadline)[..@last + 1])}/>
+    if @replay.closed is not none {
+      <path class="level" d="M{@last},{@replay.tonnes} H{days_shown(season) - 1}"/>
+    }
+  </Layer>
+  if @replay.closed is some(closed) {
+    <Pin
+      class="replay would-close"
+      x={across(@terms, closed)}
+      y={percent_along(@terms.quota, 0, top)}
+      label="Would close {short_date(closed)}"
+    />
+  }
+}
+
 view Handle(name: Str, terms: Terms, day: Day, on.move: Day, ...div) {
   live x = across(terms, day)
 
@@ -129,5 +154,7 @@ view Legend() {
     <li><i class="swatch hatched estimate"></i>"Estimated, not yet reported"</li>
     <li><i class="swatch excess"></i>"Over the quota"</li>
     <li><i class="swatch stroke tally"></i>"Officials' tally on each day"</li>
+    <li><i class="swatch stroke replay"></i>"Tally with the deadline"</li>
+    <li><i class="swatch level"></i>"Where its catch stops"</li>
   </ul>
 }

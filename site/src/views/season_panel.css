@@ -1,4 +1,4 @@
-.season { display: grid; gap: 1.5rem 2rem }
+.season { display: grid; grid-template-columns: minmax(0, 1fr) 20rem; gap: 1.5rem 2rem }
 .season-main { display: flex; flex-direction: column; gap: 0.6rem; min-width: 0 }
 .season-main > header { display: flex; flex-wrap: wrap; gap: 0.5rem 2rem; justify-content: space-between; align-items: end }
 .season-main h2 { font-size: 1.6rem }
@@ -11,3 +11,10 @@
 .figures .estimated dd { color: var(--estimate-text) }
 
 .unopened { display: grid; gap: 0.75rem; place-content: center; justify-items: center; min-height: 30rem; text-align: center }
+
+.verdicts { display: grid; grid-template-rows: 1fr 1fr; gap: 1rem 2rem; padding-left: 1.75rem; border-left: 1px solid var(--rule) }
+
+@media (max-width: 66rem) {
+  .season { grid-template-columns: minmax(0, 1fr) }
+  .verdicts { grid-template: none / repeat(auto-fit, minmax(min(17rem, 100%), 1fr)); padding: 1rem 0 0; border: 0; border-top: 1px solid var(--rule) }
+}

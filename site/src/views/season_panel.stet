@@ -4,6 +4,8 @@ import ../rules/calendar { full_date, short_date }
 import ../rules/curves { Curve, curves }
 import ../rules/season { Season }
 import ./catch_chart { CatchChart }
+import ./overshoot { Overshoot }
+import ./proposal { Proposal }
 import ./words { percent, tonnes }
 
 pub view SeasonPanel() {
@@ -22,6 +24,7 @@ pub view SeasonPanel() {
 
 view OpenSeason(season: Season) {
   live found = curves(desk.archive, season)
+  live unreported = @found.overall.unreported[season.terms.days() - 1]
 
   <section class="panel season">
     <div class="season-main">
@@ -37,6 +40,10 @@ view OpenSeason(season: Season) {
         />
       </header>
       <CatchChart season={season} curves={@found}/>
+    </div>
+    <div class="verdicts">
+      <Overshoot season={season} unreported={@unreported}/>
+      <Proposal season={season} is_provisional={@unreported > 0}/>
     </div>
   </section>
 }

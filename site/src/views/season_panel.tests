@@ -31,7 +31,7 @@ test "the chart stacks the fleets up to the reported catch, with the estimate on
   expect last_point(tab, "#catch-plot .estimate") == (225, figures(tab)[2])
 
   // The tally is of what had been received on each day, and not of what had been fished.
-  tally = tab.attribute(css("#catch-plot .tally"), "d") else ""
+  tally = tab.attribute(css("#catch-plot .tally:not(.replay)"), "d") else ""
   expect tally.contains(" L204,{reported(season, known, day("2021-07-24"))} ")
 }
 

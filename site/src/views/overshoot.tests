@@ -1,0 +1,28 @@
+import test_tabs { css, open_tab }
+import ../model { day, overshoot, reported, tonnes_in, whole_season }
+
+with test_tabs
+
+test "the account adds up to the overshoot, whatever the date fished" {
+  (date, share) = each(("2021-08-14", 9), ("2026-12-31", 28))
+  (season, closed, known) = (whole_season(2021), day("2021-07-24"), day(date))
+  tab = open_tab("/")
+  tab.type("Date known", date)
+  tab.type("Date fished", "2021-02-01")
+  account = tab.texts(css(".account dd")).map(it => tonnes_in(it))
+  late = season.landings.filter(it => closed < it.report.received <= known)
+  expect account[..2] == [reported(season, closed, closed), late.sum(it => it.report.tonnes)]
+  expect account[3] == -18_000 and account.sum() == overshoot(season, known)
+  expect tab.texts(css(".overshoot .headline"))
+    == ["{account.sum().with_commas()} t {share}% over the quota"]
+}
+
+test "an open season says how much is left, and a settled one that nothing is out" {
+  tab = open_tab("/")
+  tab.type("Date known", "2021-07-10")
+  left = 18_000 - reported(whole_season(2021), day("2021-07-10"), day("2021-07-10"))
+  expect tab.texts(css(".overshoot .headline")) == ["Still open {left.with_commas()} t to go"]
+  expect tab.has_text(css(".overshoot"), "thought to be unreported, it's nearer")
+  tab.type("Date known", "2022-07-10")
+  expect tab.is_visible("No more late reports are expected.")
+}

@@ -1,0 +1,77 @@
+// The deadline that's proposed, and what it would have done to a season.
+import ../desk
+import ../rules/calendar { short_date }
+import ../rules/outcome { Outcome, outcome }
+import ../rules/season { Season }
+import ./words { days, percent, tonnes }
+
+pub view DeadlineSlider(label: Str) {
+  <label class="deadline-slider">
+    <span>"Report within " <b>{days(desk.deadline)}</b></span>
+    <input
+      type="range"
+      aria-label={label}
+      aria-valuetext={days(desk.deadline)}
+      min={0}
+      max={desk.longest_deadline}
+      value={desk.deadline}
+      on.input={desk.set_deadline(value)}
+    />
+  </label>
+}
+
+pub view Proposal(season: Season, is_provisional: Bool) {
+  live actual = outcome(season, none)
+  live replay = outcome(season, desk.deadline)
+
+  <section class="proposal">
+    <h3>"With a deadline"</h3>
+    <DeadlineSlider label="Reporting deadline"/>
+    if @replay.closed is some(closed) {
+      <p class="headline">
+        <b>"Closes {short_date(closed)}"</b>
+        " {how_much_sooner(closed, @actual)}"
+      </p>
+      <p class="effect">{effect(@actual, @replay, season.terms.quota)}</p>
+      if is_provisional {
+        <p class="remark">"Reports are still out, and they may bring that closure forward."</p>
+      }
+    } else if is_provisional or season.known_on < season.terms.ends {
+      <p class="headline"><b>"Too soon to say"</b></p>
+      <p class="effect">
+        "The reports received so far don't reach the quota, even if they're moved up to the deadline."
+      </p>
+    } else {
+      <p class="headline"><b>"No closure"</b></p>
+      <p class="effect">"The tally would never have reached the quota."</p>
+    }
+  </section>
+}
+
+fn how_much_sooner(closed: Int, actual: Outcome) -> Text {
+  really = actual.closed else return "instead of staying open"
+  if really == closed { "the same day" } else { "{days(really - closed)} sooner" }
+}
+
+fn effect(actual: Outcome, replay: Outcome, quota: Int) -> Text {
+  spared = actual.tonnes - replay.tonnes
+  if spared == 0 { return "The reported catch would be the same." }
+  left = if replay.overshoot == 0 {
+    "no overshoot"
+  } else {
+    "an overshoot of {tonnes(replay.overshoot)} ({percent(replay.overshoot, quota)}%)"
+  }
+
+  "{tonnes(spared)} stays in the sea, leaving {left}."
+}
+
+expect how_much_sooner(5, Outcome { closed: none, tonnes: 0, overshoot: 0 })
+  == "instead of staying open"
+
+expect how_much_sooner(5, Outcome { closed: 6, tonnes: 0, overshoot: 0 }) == "1 day sooner"
+
+expect effect(
+  Outcome { closed: 9, tonnes: 120, overshoot: 20 },
+  Outcome { closed: 5, tonnes: 98, overshoot: 0 },
+  100,
+) == "22 t stays in the sea, leaving no overshoot."
