@@ -39,7 +39,7 @@ hgroup p { color: var(--muted-foreground) }
 .masthead h1 { font-size: clamp(1.7rem, 3vw, 2.25rem); letter-spacing: -0.015em }
 
 /* The strip and the sliders share these columns, so that a thumb sits under its date. */
-.rail { display: grid; grid-template-columns: 15rem minmax(0, 1fr); column-gap: 1.5rem }
+.rail { display: grid; grid-template-columns: 19.75rem minmax(0, 1fr); column-gap: 1.5rem }
 
 .panel { margin-top: 1rem; padding: 1.1rem 1.25rem; border: 1px solid var(--rule); border-radius: 10px; background: var(--sheet) }
 

@@ -4,6 +4,7 @@ import ./rules/invent { first_day, invent, last_day, last_fishing_day }
 import ./rules/tally { Deadline }
 
 pub const longest_deadline = 90
+const days_played_a_second = 24.0
 
 // The whole history is private to this file. The views get only `archive`, which is how they're
 // kept from using a report before it was received.
@@ -13,6 +14,7 @@ live history = invent(1)
 pub var known: Day = day_of(2021, 8, 14)
 pub var fished: Day = day_of(2021, 7, 24)
 pub var deadline: Deadline = 7
+pub var is_playing = false
 
 pub live archive = @history.as_of(@known)
 pub live year = year_of(@fished)
@@ -20,9 +22,16 @@ pub live year = year_of(@fished)
 // Nothing can be known of fishing that's still to come.
 pub live through: Day = min(@fished, @known)
 
-pub fn set_known(day: Day) { @known = day.clamp(first_day, last_day) }
+pub fn set_known(day: Day) {
+  @is_playing = false
+  @known = day.clamp(first_day, last_day)
+}
 
-pub fn set_fished(day: Day) { @fished = day.clamp(first_day, last_fishing_day) }
+pub fn set_fished(day: Day) {
+  wanted = day.clamp(first_day, last_fishing_day)
+  if year_of(wanted) != @year { @is_playing = false }
+  @fished = wanted
+}
 
 pub fn set_deadline(days: Int) { @deadline = days.clamp(0, longest_deadline) }
 
@@ -30,4 +39,28 @@ pub fn set_deadline(days: Int) { @deadline = days.clamp(0, longest_deadline) }
 pub fn zoom_into(year: Int) {
   set_fished(day_of(year, 12, 31))
   if year_of(@known) < @year { set_known(@fished) }
+}
+
+// Plays on from the date known if that's during the season, and otherwise from its opening.
+pub fn play_or_pause() {
+  @is_playing = not @is_playing
+  opens = day_of(@year, 1, 1)
+  if @is_playing and not (opens <= @known < day_of(@year, 12, 31)) { @known = opens }
+}
+
+task play {
+  run while @is_playing
+
+  var last_frame = await Window.next_frame(), days_due = 0.0
+  while @known < day_of(@year, 12, 31) {
+    now = await Window.next_frame()
+
+    // A hidden tab gets no frames, so a long gap counts as a short one.
+    days_due += days_played_a_second * min(now - last_frame, 250.0) / 1000.0
+    last_frame = now
+    @known = min(@known + days_due.floor().to_int_clamped(0, 365), day_of(@year, 12, 31))
+    days_due -= days_due.floor()
+  }
+
+  @is_playing = false
 }

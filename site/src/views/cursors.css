@@ -9,7 +9,8 @@
 }
 
 .rail { align-items: center; padding-block: 2px }
-label { display: flex; align-items: center; justify-content: space-between; gap: 0.5rem; color: var(--cursor); font-weight: 600; white-space: nowrap }
+.play { position: absolute; inset-block: 0.5rem; flex-direction: column; gap: 0.15rem; width: 3.9rem; height: auto; padding: 0 }
+label { margin-left: 4.75rem; display: flex; align-items: center; justify-content: space-between; gap: 0.5rem; color: var(--cursor); font-weight: 600; white-space: nowrap }
 [type="date"] { width: 9rem; height: 1.9rem; min-height: 0; padding-block: 0; padding-inline: 0.5rem; background: var(--sheet); font-weight: 400 }
 
 /* Half a thumb hangs over each end, so that its middle lines up with the strip above. */
@@ -20,6 +21,7 @@ label { display: flex; align-items: center; justify-content: space-between; gap:
 [type="range"]::-moz-range-thumb { box-sizing: border-box; width: 20px; height: 20px; border: 3px solid var(--paper); border-radius: 50%; background: var(--cursor); box-shadow: 0 0 0 1.5px var(--cursor) }
 
 @media (max-width: 52rem) {
-  .cursors { position: static }
-  label { order: 1 }
+  .cursors { position: static; display: grid }
+  .play { position: static; flex-direction: row; order: 1; width: 100%; height: 2.5rem; margin-block: 0.4rem }
+  label { margin: 0; order: 1 }
 }

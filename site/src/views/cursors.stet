@@ -1,4 +1,5 @@
 // The two cursors, each as a date to type and a slider that spans the whole record.
+import icons { Icon }
 import time
 import ../desk
 import ../rules/calendar { Day, date_of, full_date }
@@ -6,6 +7,13 @@ import ../rules/invent { first_day, last_day, last_fishing_day }
 
 pub view Cursors() {
   <section class="cursors" aria-label="Cursors">
+    <button class="primary play" on.click={desk.play_or_pause()}>
+      if desk.is_playing {
+        <Icon name={icons.pause}/>"Pause"
+      } else {
+        <Icon name={icons.play}/>"Play"
+      }
+    </button>
     <Cursor
       class="known"
       name="Date known"

@@ -3,3 +3,5 @@
 .account dt { color: var(--muted-foreground); font-weight: 400 }
 .account dd { margin: 0 }
 .over b { color: var(--over) }
+.row { --gap: 0.5rem; margin-top: auto; padding-top: 0.6rem }
+.overshoot { display: flex; flex-direction: column }

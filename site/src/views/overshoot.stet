@@ -1,5 +1,6 @@
 // Measures a season's overshoot, as far as it's known.
-import ../rules/calendar { short_date }
+import ../desk
+import ../rules/calendar { day_of, short_date }
 import ../rules/estimate { last_fished }
 import ../rules/outcome { breakdown, outcome }
 import ../rules/season { Season }
@@ -24,6 +25,18 @@ pub view Overshoot(season: Season, unreported: Int) {
     </p>
     <Account season={season}/>
     <p class="remark">{remark(@actual.tonnes, unreported, @quota, @is_open)}</p>
+    <div class="row">
+      <button
+        class="small"
+        disabled={@actual.closed is none}
+        on.click={desk.set_known(last_fished(season))}
+      >
+        "On closing day"
+      </button>
+      <button class="small" on.click={desk.set_known(day_of(season.terms.year + 1, 12, 31))}>
+        "At the end of {season.terms.year + 1}"
+      </button>
+    </div>
   </section>
 }
 

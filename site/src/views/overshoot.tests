@@ -26,3 +26,13 @@ test "an open season says how much is left, and a settled one that nothing is ou
   tab.type("Date known", "2022-07-10")
   expect tab.is_visible("No more late reports are expected.")
 }
+
+test "the buttons go to closing day, once there has been one, and to the end of the next year" {
+  tab = open_tab("/")
+  tab.click("At the end of 2022")
+  expect tab.value("Date known") == "2022-12-31"
+  tab.click("On closing day")
+  expect tab.value("Date known") == "2021-07-24"
+  tab.type("Date known", "2021-07-23")
+  expect tab.is_disabled("On closing day")
+}

@@ -12,7 +12,7 @@
 
 .unopened { display: grid; gap: 0.75rem; place-content: center; justify-items: center; min-height: 30rem; text-align: center }
 
-.verdicts { display: grid; grid-template-rows: 1fr 1fr; gap: 1rem 2rem; padding-left: 1.75rem; border-left: 1px solid var(--rule) }
+.verdicts { display: grid; grid-template-rows: minmax(16.5rem, auto) 1fr; gap: 1.25rem 2rem; padding-left: 1.75rem; border-left: 1px solid var(--rule) }
 
 @media (max-width: 66rem) {
   .season { grid-template-columns: minmax(0, 1fr) }
