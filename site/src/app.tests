@@ -10,6 +10,8 @@ test "the strip shows each season as it was known, and none that hadn't opened" 
     == (225, reported(whole_season(2021), day("2021-08-14"), day("2021-08-14")))
   expect last_point(tab, "#season-2006 .within") == (364, whole_season(2006).terms.quota)
 
+  expect last_point(tab, "#season-2021 .estimate") == last_point(tab, "#catch-plot .estimate")
+
   tab.type("Date known", "2008-03-01")
   expect tab.count(css(".thumbnail")) == 3
   expect tab.texts(css(".excess")) == [2006, 2007].map(year => {

@@ -3,6 +3,7 @@
 import ./archive { Archive }
 import ./estimate { running_unreported }
 import ./fleet { Fleet }
+import ./running { add_up }
 import ./season { Season, caught, caught_by, fleets_add_up }
 
 // Each list has the total so far for each day of the season, counted from 0.
@@ -43,18 +44,10 @@ pub fn curves(archive: Archive, season: Season) -> Curves {
     fleets_add_up(season.landings, season.terms.opens + day)
   }
 
-  Curves { fleets, overall: add_up(fleets, season.terms.days()) }
-}
-
-pub fn add_up(parts: [Curve], days: Size) -> Curve {
-  claim result.reported.size == days and result.unreported.size == days
-  claim every day in 0..days {
-    result.reported[day] == parts.sum(it => it.reported[day])
-      and result.unreported[day] == parts.sum(it => it.unreported[day])
+  overall = Curve {
+    reported: add_up(fleets.map(it => it.reported), season.terms.days()),
+    unreported: add_up(fleets.map(it => it.unreported), season.terms.days()),
   }
 
-  Curve {
-    reported: List.filled_by(days, day => parts.sum(it => it.reported[day])),
-    unreported: List.filled_by(days, day => parts.sum(it => it.unreported[day])),
-  }
+  Curves { fleets, overall }
 }

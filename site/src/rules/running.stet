@@ -42,6 +42,16 @@ pub fn Changes.totals(self) -> List<Int> {
   totals
 }
 
+// Adds several running totals together, for their first `days` days.
+pub fn add_up(parts: [List<Int>], days: Size) -> List<Int> {
+  claim result.size == days
+  claim every day, total in result { total == parts.sum(part => part[day]) }
+
+  List.filled_by(days, day => parts.sum(part => part[day]))
+}
+
+expect add_up([[1, 2, 3], [10, 20, 30]], 2) == [11, 22]
+
 test "a change counts from its day on" {
   var changes = Changes(4)
   changes.add(1, 10)

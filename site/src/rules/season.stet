@@ -29,6 +29,9 @@ pub fn Season.add(edit self, take landing: Landing) {
   @landings.push(landing)
 }
 
+// How many of the season's days had come by the day that it's known on.
+pub fn Season.days_so_far(self) -> Size { (@known_on - @terms.opens + 1).clamp(0, @terms.days()) }
+
 // The season as it was known on an earlier day.
 pub fn Season.as_of(self, day: Day) -> Season {
   require day <= @known_on

@@ -1,9 +1,10 @@
 // A season's running catch as it was known, with a handle for each cursor.
 import ../desk
 import ../rules/calendar { Day, full_date, short_date }
-import ../rules/curves { Curves, add_up }
+import ../rules/curves { Curves }
 import ../rules/fleet { Fleet }
 import ../rules/outcome { outcome }
+import ../rules/running { add_up }
 import ../rules/season { Season, Terms }
 import ../rules/tally { closing_day, tally }
 import ./axes { Gridlines, Months, Pin }
@@ -60,14 +61,10 @@ pub view CatchChart(season: Season, curves: Curves) {
 
 fn across(terms: Terms, day: Day) -> F64 { percent_along(day, terms.opens, terms.ends) }
 
-// How many of the season's days had come by the date known.
-fn days_shown(season: Season) -> Int {
-  min(season.known_on, season.terms.ends) - season.terms.opens + 1
-}
-
 view Catch(season: Season, curves: Curves, top: Int) {
   live right = season.terms.days() - 1
-  live shown = days_shown(season)
+  live shown = season.days_so_far()
+  live by_fleet = curves.fleets.map(it => it.reported)
   live reported = curves.overall.reported[..@shown].list()
 
   <Layer class="hatched" right={@right} top={top}>
@@ -76,10 +73,7 @@ view Catch(season: Season, curves: Curves, top: Int) {
   <Layer right={@right} top={top}>
     // Each fleet is drawn over those that are stacked above it.
     for at, fleet in reverse Fleet.all key at {
-      <path
-        class="fleet fleet-{fleet.name}"
-        d={area(add_up(curves.fleets[..at + 1], @shown).reported)}
-      />
+      <path class="fleet fleet-{fleet.name}" d={area(add_up(@by_fleet[..at + 1], @shown))}/>
     }
     <path class="excess" d={band(@reported, season.terms.quota)}/>
   </Layer>
@@ -91,7 +85,7 @@ view Closure(season: Season, top: Int) {
 
   <div class="quota" style.bottom="{@height}%"><span>"Quota {tonnes(@terms.quota)}"</span></div>
   <Layer right={@terms.days() - 1} top={top}>
-    <path class="tally" d={line(tally(season, none)[..days_shown(season)])}/>
+    <path class="tally" d={line(tally(season, none)[..season.days_so_far()])}/>
   </Layer>
   if closing_day(season, none) is some(closed) {
     <Pin
@@ -113,7 +107,7 @@ view Replay(season: Season, top: Int) {
   <Layer right={@terms.days() - 1} top={top}>
     <path class="tally replay" d={line(tally(season, desk.deadline)[..@last + 1])}/>
     if @replay.closed is not none {
-      <path class="level" d="M{@last},{@replay.tonnes} H{days_shown(season) - 1}"/>
+      <path class="level" d="M{@last},{@replay.tonnes} H{season.days_so_far() - 1}"/>
     }
   </Layer>
   if @replay.closed is some(closed) {

@@ -2,8 +2,10 @@
 import ../desk
 import ../rules/calendar { day_of }
 import ../rules/curves { curves }
+import ../rules/fleet { Fleet }
 import ../rules/invent { first_day, first_year, last_day, last_year }
 import ../rules/outcome { outcome }
+import ../rules/running { add_up }
 import ../rules/season { Season }
 import ./plot { Layer, area, percent_along }
 import ./words { percent }
@@ -48,20 +50,26 @@ view Tile(year: Int) {
 }
 
 view Thumbnail(season: Season) {
-  live overall = curves(desk.archive, season).overall
   live quota = season.terms.quota
   live right = season.terms.days() - 1
-  live shown = min(season.known_on - season.terms.opens, @right) + 1
-  live overshoot = outcome(season, none).overshoot
   live top = @quota * top_percent / 100
+  live shown = season.days_so_far()
+  live reported = add_up(Fleet.all.map(fleet => season.running_catch(fleet)), @shown)
+  live overshoot = outcome(season, none).overshoot
+
+  // No report takes a year, and estimating every old season would halve the frame rate.
+  live may_be_incomplete = season.known_on - season.terms.ends < 365
 
   <span class="thumbnail">
-    <Layer class="hatched" right={@right} top={@top}>
-      <path class="estimate" d={area(List.filled_by(@shown, day => @overall.likely(day)))}/>
-    </Layer>
+    if @may_be_incomplete {
+      overall = curves(desk.archive, season).overall
+      <Layer class="hatched" right={@right} top={@top}>
+        <path class="estimate" d={area(List.filled_by(@shown, day => overall.likely(day)))}/>
+      </Layer>
+    }
     <Layer right={@right} top={@top}>
-      <path class="over" d={area(@overall.reported[..@shown])}/>
-      <path class="within" d={area(@overall.reported[..@shown].map(it => min(it, @quota)))}/>
+      <path class="over" d={area(@reported)}/>
+      <path class="within" d={area(@reported.map(it => min(it, @quota)))}/>
     </Layer>
   </span>
   if @overshoot > 0 {
