@@ -83,6 +83,7 @@ hgroup p { color: var(--muted-foreground) }
 .legend { display: flex; flex-wrap: wrap; gap: 0.2rem 1.1rem; margin: 0; padding: 0; color: var(--muted-foreground); font-size: 0.8rem; list-style: none }
 .legend li { display: flex; align-items: center; gap: 0.4rem; margin: 0 }
 .swatch { flex: none; display: inline-block; width: 0.85rem; height: 0.85rem; border-radius: 2px }
+.swatch.fleet { background: var(--fleet) }
 .swatch.stroke { width: 1.1rem; height: 0; border-top: 2.5px solid; border-radius: 0 }
 
 @container (max-width: 28rem) {

@@ -14,7 +14,9 @@
 
 .verdicts { display: grid; grid-template-rows: minmax(16.5rem, auto) 1fr; gap: 1.25rem 2rem; padding-left: 1.75rem; border-left: 1px solid var(--rule) }
 
+.details { display: grid; grid-template-columns: minmax(0, 1fr) 21.3rem; column-gap: 1rem }
+
 @media (max-width: 66rem) {
-  .season { grid-template-columns: minmax(0, 1fr) }
+  .season, .details { grid-template-columns: minmax(0, 1fr) }
   .verdicts { grid-template: none / repeat(auto-fit, minmax(min(17rem, 100%), 1fr)); padding: 1rem 0 0; border: 0; border-top: 1px solid var(--rule) }
 }

@@ -4,6 +4,8 @@ import ../rules/calendar { full_date, short_date }
 import ../rules/curves { Curve, curves }
 import ../rules/season { Season }
 import ./catch_chart { CatchChart }
+import ./fleet_table { FleetTable }
+import ./mail_list { MailList }
 import ./overshoot { Overshoot }
 import ./proposal { Proposal }
 import ./words { percent, tonnes }
@@ -46,6 +48,10 @@ view OpenSeason(season: Season) {
       <Proposal season={season} is_provisional={@unreported > 0}/>
     </div>
   </section>
+  <div class="details">
+    <FleetTable terms={season.terms} curves={@found}/>
+    <MailList season={season}/>
+  </div>
 }
 
 view Figures(curve: Curve, day: Int, quota: Int) {

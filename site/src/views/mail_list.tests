@@ -1,0 +1,26 @@
+import test_tabs { css, open_tab }
+import ../model { whole_season }
+import ../rules/calendar { date_of }
+
+with test_tabs
+
+test "a correction shows on the day that it arrives, beside the figure that it replaces" {
+  landing = whole_season(2021).landings.first_where(it => it.corrections.size == 2)
+    else panic("nothing was corrected twice")
+  (first, second) = (landing.corrections[0], landing.corrections[1])
+  entry = "{first.tonnes} → {second.tonnes} t"
+
+  tab = open_tab("/")
+  tab.type("Date fished", "{date_of(landing.fished)}")
+  tab.type("Date known", "{date_of(second.received)}")
+  expect tab.texts(css(".mail .weight")).has(entry)
+  expect tab.texts(css(".mail .received"))[0] == short_date(second.received)
+  tab.type("Date known", "{date_of(second.received - 1)}")
+  expect not tab.texts(css(".mail .weight")).has(entry)
+}
+
+test "the list says so when nothing has come in" {
+  tab = open_tab("/")
+  tab.type("Date known", "2021-01-01")
+  expect tab.is_visible("Nothing has come in yet.") and tab.count(css(".mail li")) == 0
+}
