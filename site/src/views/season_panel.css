@@ -14,9 +14,11 @@
 
 .verdicts { display: grid; grid-template-rows: minmax(16.5rem, auto) 1fr; gap: 1.25rem 2rem; padding-left: 1.75rem; border-left: 1px solid var(--rule) }
 
-.details { display: grid; grid-template-columns: minmax(0, 1fr) 21.3rem; column-gap: 1rem }
+.details { display: grid; grid-template-columns: minmax(0, 1fr) 21.3rem; grid-template-rows: auto 1fr; column-gap: 1rem }
+.details :global(.mail) { grid-area: 1 / 2 / 3 }
 
 @media (max-width: 66rem) {
   .season, .details { grid-template-columns: minmax(0, 1fr) }
+  .details :global(.mail) { grid-area: auto }
   .verdicts { grid-template: none / repeat(auto-fit, minmax(min(17rem, 100%), 1fr)); padding: 1rem 0 0; border: 0; border-top: 1px solid var(--rule) }
 }

@@ -4,6 +4,7 @@ import ../rules/calendar { full_date, short_date }
 import ../rules/curves { Curve, curves }
 import ../rules/season { Season }
 import ./catch_chart { CatchChart }
+import ./delay_chart { DelayChart }
 import ./fleet_table { FleetTable }
 import ./mail_list { MailList }
 import ./overshoot { Overshoot }
@@ -50,6 +51,7 @@ view OpenSeason(season: Season) {
   </section>
   <div class="details">
     <FleetTable terms={season.terms} curves={@found}/>
+    <DelayChart season={season}/>
     <MailList season={season}/>
   </div>
 }

@@ -1,0 +1,14 @@
+.delays { display: flex; flex-direction: column; gap: 0.6rem }
+.chart { flex: 1; display: flex; flex-direction: column }
+.plot { flex: 1; min-height: 13rem }
+.spills { overflow: visible }
+.dots { stroke: color-mix(in srgb, var(--fleet) 80%, var(--ink)); stroke-width: 5.5; stroke-linecap: round }
+.unseen { fill: var(--ink); background: var(--ink); opacity: 0.08 }
+.swatch.unseen { opacity: 0.15 }
+.horizon { stroke: var(--known); stroke-width: 2 }
+.deadline { position: absolute; inset-inline: 0; border-top: 2px solid var(--deadline) }
+.due { color: var(--deadline) }
+
+@media (max-width: 40rem) {
+  .dots { stroke-width: 3.5 }
+}
