@@ -1,6 +1,7 @@
 import ./views/cursors { Cursors }
 import ./views/season_panel { SeasonPanel }
 import ./views/strip { Strip }
+import ./views/treaty_panel { TreatyPanel }
 
 view Page() {
   <main>
@@ -16,5 +17,6 @@ view Page() {
     <Strip/>
     <Cursors/>
     <SeasonPanel/>
+    <TreatyPanel/>
   </main>
 }

@@ -1,0 +1,77 @@
+// Every season that has ended, as it turned out and as it would have under the deadline.
+import fields
+import extra/data_table
+import ../desk
+import ../rules/calendar { short_date }
+import ../rules/outcome { outcome }
+import ../rules/season { Season }
+import ../rules/treaty { has_stopped }
+import ./words { tonnes }
+
+// A closure is counted in days from the opening, so that seasons sort by how early they closed.
+data Line {
+  year: Int,
+  opens: Int,
+  quota: Int,
+  closed: Int?,
+  overshoot: Int,
+  would_close: Int?,
+  would_overshoot: Int,
+}
+
+Line is fields.Fields
+
+fn line_for(season: Season, deadline: Int) -> Line {
+  (actual, replay, opens) = (outcome(season, none), outcome(season, deadline), season.terms.opens)
+  Line {
+    year: season.terms.year,
+    opens,
+    quota: season.terms.quota,
+    closed: actual.closed.map(day => day - opens),
+    overshoot: actual.overshoot,
+    would_close: replay.closed.map(day => day - opens),
+    would_overshoot: replay.overshoot,
+  }
+}
+
+fn Line.date(self, closed: Int?) -> Text {
+  closed.map(days => short_date(@opens + days)) else "Never"
+}
+
+fn show_season(year: Int) {
+  desk.zoom_into(year)
+  Window.focus("season-{year}")
+}
+
+pub view SeasonTable() {
+  live lines =
+    desk.archive.seasons.filter(it => has_stopped(it)).map(it => line_for(it, desk.deadline))
+  live columns = [
+    data_table.column("year", "Season"),
+    data_table.column("quota", "Quota"),
+    data_table.column("closed", "Closed"),
+    data_table.column("overshoot", "Overshoot"),
+    data_table.column("would_close", "Would close"),
+    data_table.column("would_overshoot", "Would overshoot"),
+  ]
+  live table = data_table.table(@lines, line => "{line.year}", @columns, default_sort: "-year")
+
+  <data_table.Table table={@table} label="Seasons" class="season-table" cards={false}>
+    view cell(line, field) {
+      match field {
+        "year" => <button
+          class="link"
+          aria-label="Show {line.year}"
+          on.click={show_season(line.year)}
+        >
+          "{line.year}"
+        </button>
+        "quota" => "{tonnes(line.quota)}"
+        "closed" => "{line.date(line.closed)}"
+        "overshoot" => <span class="actual">{tonnes(line.overshoot)}</span>
+        "would_close" => <span class="proposed">{line.date(line.would_close)}</span>
+        else => <span class="proposed">{tonnes(line.would_overshoot)}</span>
+      }
+    }
+  </data_table.Table>
+}

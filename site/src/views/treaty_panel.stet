@@ -1,0 +1,79 @@
+// The delegates' question: what each deadline saves, and what it asks of the fleets.
+import ../desk
+import ../rules/calendar { full_date }
+import ../rules/treaty { Bargain, bargain }
+import ./proposal { DeadlineSlider }
+import ./season_table { SeasonTable }
+import ./words { days, percent, tonnes }
+
+const usual_proposals: List<Int> = [0, 3, 7, 14, 21, 30, 45, 60, 90]
+
+pub view TreatyPanel() {
+  live actual = bargain(desk.archive, none)
+
+  <section class="panel treaty">
+    <hgroup>
+      <h2>"Which deadline should the treaty set?"</h2>
+      <p>
+        "{@actual.seasons.with_noun("season", "seasons")} had ended by {full_date(desk.known)}. "
+        "Each is replayed from the reports received by then."
+      </p>
+    </hgroup>
+    if @actual.seasons == 0 {
+      <p class="remark">"Move the date known past the first closure to compare deadlines."</p>
+    } else {
+      <div class="sides">
+        <div>
+          <Summary actual={@actual}/>
+          <Bars actual={@actual}/>
+        </div>
+        <SeasonTable/>
+      </div>
+    }
+  </section>
+}
+
+view Summary(actual: Bargain) {
+  live proposed = bargain(desk.archive, desk.deadline)
+  live spared = actual.overshoot - @proposed.overshoot
+
+  <DeadlineSlider label="Treaty deadline"/>
+  <p class="headline">
+    <b>"{tonnes(@spared)} less"</b>
+    " overshoot, or {percent(@spared, actual.overshoot)}% of it"
+  </p>
+}
+
+view Bars(actual: Bargain) {
+  <div class="bars">
+    <div class="bar heads" aria-hidden="true">
+      <span>"Deadline"</span>
+      <span>"Overshoot that remains"</span>
+      <span>"Reports hurried"</span>
+    </div>
+    for deadline in usual_proposals {
+      found = bargain(desk.archive, deadline)
+      <button
+        class="bar plain"
+        aria-pressed={deadline == desk.deadline}
+        on.click={desk.set_deadline(deadline)}
+      >
+        <Bar name={days(deadline)} found={found} most={actual.overshoot}/>
+      </button>
+    }
+    <div class="bar"><Bar name="None" found={actual} most={actual.overshoot}/></div>
+  </div>
+  <p class="remark">
+    "Even same-day reports leave some overshoot, since a deadline does nothing about the last day's "
+    "fishing or about figures that are corrected upward later."
+  </p>
+}
+
+view Bar(name: Str, found: Bargain, most: Int) {
+  <span class="name">{name}</span>
+  <span class="track">
+    <i style.width="{0.7 * F64(percent(found.overshoot, most))}%"></i>
+    <span class="remaining">{tonnes(found.overshoot)}</span>
+  </span>
+  <span class="hurried">"{percent(found.hurried, found.reports)}%"</span>
+}

@@ -1,0 +1,60 @@
+import test_tabs { css, open_tab }
+import ../model { closure, day, overshoot, tonnes_in, whole_season }
+import ../rules/calendar { short_date }
+
+with test_tabs
+
+test "the totals cover the seasons that had ended, and leave out the one that's open" {
+  (seasons, known) = ([whole_season(2006), whole_season(2007)], day("2008-06-01"))
+  tab = open_tab("/")
+  tab.type("Date known", "2008-06-01")
+  tab.type("Treaty deadline", "10")
+  expect tab.has_text(css(".treaty"), "2 seasons had ended by 1 Jun 2008.")
+  expect tab.texts(css(".remaining")).map(it => tonnes_in(it))
+    == [0, 3, 7, 14, 21, 30, 45, 60, 90, 9999].map(
+      limit => seasons.sum(it => overshoot(it, known, deadline: limit))
+    )
+
+  actual = seasons.sum(it => overshoot(it, known))
+  spared = actual - seasons.sum(it => overshoot(it, known, deadline: 10))
+  share = (100.0 * F64(spared) / F64(actual)).to_fixed(0)
+  expect tab.texts(css(".treaty .headline"))
+    == ["{spared.with_commas()} t less overshoot, or {share}% of it"]
+
+  landings = seasons[0].landings + seasons[1].landings
+  slow = landings.count(it => it.report.received > it.fished + 14)
+  expect tab.texts(css(".hurried"))[3] == "{(100.0 * F64(slow) / F64(landings.size)).to_fixed(0)}%"
+}
+
+test "the table has a row for each of them, which leads to that season" {
+  (season, known) = (whole_season(2007), day("2008-06-01"))
+  tab = open_tab("/")
+  tab.type("Date known", "2008-06-01")
+  cells = tab.texts(css(".season-table tbody td, .season-table tbody th"))
+  expect cells.size == 12
+  expect cells[..6] == [
+    "2007",
+    "{season.terms.quota.with_commas()} t",
+    short_date(closure(season, known) else 0),
+    "{overshoot(season, known).with_commas()} t",
+    short_date(closure(season, known, deadline: 7) else 0),
+    "{overshoot(season, known, deadline: 7).with_commas()} t",
+  ]
+
+  tab.click("Show 2006")
+  expect tab.is_visible("The 2006 season") and tab.is_focused("Zoom into 2006")
+}
+
+test "pressing a bar proposes its deadline everywhere" {
+  tab = open_tab("/")
+  tab.click(css(".bar .name", text: "45 days"))
+  expect (tab.value("Reporting deadline"), tab.value("Treaty deadline")) == ("45", "45")
+  expect tab.texts(css(".bar[aria-pressed=true] .name")) == ["45 days"]
+}
+
+test "before the first closure there's nothing to compare" {
+  tab = open_tab("/")
+  tab.type("Date known", "2006-01-01")
+  expect tab.is_visible("Move the date known past the first closure to compare deadlines.")
+  expect tab.count(css(".bar")) == 0
+}
