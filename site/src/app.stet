@@ -1,3 +1,5 @@
+import icons { Icon }
+import ./desk
 import ./views/cursors { Cursors }
 import ./views/season_panel { SeasonPanel }
 import ./views/strip { Strip }
@@ -13,6 +15,12 @@ view Page() {
           " catch reaches it. Move the date known to see what the late reports were hiding."
         </p>
       </hgroup>
+      <div class="row">
+        <small class="muted">"Invented history no. {desk.history_number}"</small>
+        <button on.click={desk.invent_another()}>
+          <Icon name={icons.dices}/>"Invent another history"
+        </button>
+      </div>
     </header>
     <Strip/>
     <Cursors/>

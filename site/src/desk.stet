@@ -1,20 +1,23 @@
-// The page's state: two cursors, and what was known where they stand.
+// The page's state: two cursors, a proposed deadline, and what was known where the cursors stand.
+import router
+import ./bookmark { Bookmark, last_history, longest_deadline }
 import ./rules/calendar { Day, day_of, year_of }
 import ./rules/invent { first_day, invent, last_day, last_fishing_day }
 import ./rules/tally { Deadline }
 
-pub const longest_deadline = 90
 const days_played_a_second = 24.0
+
+fn linked() -> Bookmark { bookmark.read(name => router.query(name)) }
+
+pub var history_number = linked().history
+pub var known: Day = linked().known
+pub var fished: Day = linked().fished
+pub var deadline: Deadline = linked().deadline
+pub var is_playing = false
 
 // The whole history is private to this file. The views get only `archive`, which is how they're
 // kept from using a report before it was received.
-live history = invent(1)
-
-// The page opens three weeks after a closure, while the late reports are still coming in.
-pub var known: Day = day_of(2021, 8, 14)
-pub var fished: Day = day_of(2021, 7, 24)
-pub var deadline: Deadline = 7
-pub var is_playing = false
+live history = invent(@history_number)
 
 pub live archive = @history.as_of(@known)
 pub live year = year_of(@fished)
@@ -34,6 +37,8 @@ pub fn set_fished(day: Day) {
 }
 
 pub fn set_deadline(days: Int) { @deadline = days.clamp(0, longest_deadline) }
+
+pub fn invent_another() { @history_number = @history_number % last_history + 1 }
 
 // Shows the whole of a season. The date known stays, unless there would be nothing to see.
 pub fn zoom_into(year: Int) {
@@ -63,4 +68,13 @@ task play {
   }
 
   @is_playing = false
+}
+
+// The address waits for the cursors to rest, since browsers limit how often it may change.
+task keep_address {
+  restart on @history_number, @known, @fished, @deadline
+
+  await sleep(250ms)
+  shown = Bookmark { history: @history_number, known: @known, fished: @fished, deadline: @deadline }
+  if shown != linked() { router.replace(shown.address()) }
 }

@@ -1,4 +1,5 @@
 // The deadline that's proposed, and what it would have done to a season.
+import ../bookmark { longest_deadline }
 import ../desk
 import ../rules/calendar { short_date }
 import ../rules/outcome { Outcome, outcome }
@@ -13,7 +14,7 @@ pub view DeadlineSlider(label: Str) {
       aria-label={label}
       aria-valuetext={days(desk.deadline)}
       min={0}
-      max={desk.longest_deadline}
+      max={longest_deadline}
       value={desk.deadline}
       on.input={desk.set_deadline(value)}
     />
