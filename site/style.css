@@ -1,6 +1,6 @@
 @import "stet/look";
 
-@palette { color: #17607d; gray: warm; buttons: ink }
+@palette { color: #17607d; gray: neutral; buttons: ink }
 
 /* Each color has one meaning, in every chart. */
 :root {
@@ -15,6 +15,8 @@
   --estimate: light-dark(#e39a12, #e8ae3f);
   --estimate-text: light-dark(#8f5a00, #efbb58);
   --deadline: light-dark(#7336c4, #c4a1ff);
+  --background: var(--sheet);
+  --card: var(--sheet);
 
   --skerry: light-dark(#3a7d96, #24566b);
   --norvik: light-dark(#6aa5c4, #39789b);
@@ -36,6 +38,9 @@ h3 { font-size: 1.15rem }
 hgroup p { color: var(--muted-foreground) }
 
 .masthead { display: flex; flex-wrap: wrap; gap: 0.75rem 2rem; align-items: center; justify-content: space-between; padding-block: 1.25rem 1rem }
+.masthead hgroup { flex: 1 1 28rem }
+.masthead button { background: var(--sheet); box-shadow: inset 0 0 0 1px var(--rule) }
+.masthead button:hover { box-shadow: inset 0 0 0 1px var(--ink) }
 .masthead h1 { font-size: clamp(1.7rem, 3vw, 2.25rem); letter-spacing: -0.015em }
 
 /* The strip and the sliders share these columns, so that a thumb sits under its date. */
@@ -92,4 +97,5 @@ hgroup p { color: var(--muted-foreground) }
 
 @media (max-width: 52rem) {
   .rail { grid-template-columns: minmax(0, 1fr) }
+  .panel { padding-inline: 0.85rem }
 }

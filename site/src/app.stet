@@ -1,9 +1,14 @@
 import icons { Icon }
+import site
 import ./desk
 import ./views/cursors { Cursors }
+import ./views/method { Method }
 import ./views/season_panel { SeasonPanel }
 import ./views/strip { Strip }
 import ./views/treaty_panel { TreatyPanel }
+
+// The site can be served from any folder.
+const config = site.Config { base: "./" }
 
 view Page() {
   <main>
@@ -26,5 +31,6 @@ view Page() {
     <Cursors/>
     <SeasonPanel/>
     <TreatyPanel/>
+    <Method/>
   </main>
 }

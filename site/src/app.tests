@@ -51,3 +51,26 @@ test "zooming keeps the date known, unless the season hadn't opened by then" {
   tab.click("Zoom into 2024")
   expect (tab.value("Date fished"), tab.value("Date known")) == ("2024-12-31", "2024-12-31")
 }
+
+test "the page fits a phone" {
+  tab = open_tab("/")
+  tab.resize(360, 740)
+  expect not tab.overflows_horizontally(css("html"))
+  tab.click("Zoom into 2020")
+  expect not tab.overflows_horizontally(css("html"))
+}
+
+test "the ends of the record can be shown, with any deadline" {
+  (known, fished) = (each("2006-01-01", "2026-12-31"), each("2006-01-01", "2025-12-31"))
+  tab = open_tab("/?known={known}&fished={fished}&deadline={each(0, 90)}")
+  expect tab.count(css(".figures")) + tab.count(css(".unopened")) == 1
+  expect tab.count(css(".treaty")) == 1
+}
+
+test "nothing that's pressed or typed at random breaks it" {
+  set_time_limit(120s)
+  tab = open_tab("/")
+  tab.set_frame_rate(2)
+  tab.run_random_steps(40)
+  expect tab.is_visible("Catch as It Was Known")
+}

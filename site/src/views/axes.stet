@@ -24,6 +24,6 @@ pub view Months(terms: Terms) {
 // A dot, which may have a label, at percentages of the chart's width and height.
 pub view Pin(x: F64, y: F64, label: Str = "", ...div) {
   <div class="pin" style.left="{x}%" style.bottom="{y}%" ...>
-    if not label.is_empty() { <span>{label}</span> }
+    if not label.is_empty() { <span style.--along="{x}%">{label}</span> }
   </div>
 }

@@ -16,7 +16,9 @@ path.level { stroke: var(--sheet); stroke-width: 1.5; stroke-dasharray: 4 3 }
 .quota { position: absolute; inset-inline: 0; border-top: 1.5px solid var(--over) }
 .quota span { position: absolute; bottom: 2px; left: 0.4rem; color: var(--over); font-size: 0.8rem; font-weight: 600 }
 .closure { color: var(--ink) }
-.closure :global(span) { top: 0.9rem; left: 0.6rem }
+
+/* The label slides left as the closure gets later, so that it stays inside the chart. */
+.closure :global(span) { top: 1rem; left: 50%; translate: calc(-1 * var(--along)) }
 
 .lane { height: 1.7rem }
 .handle {
@@ -35,3 +37,8 @@ path.level { stroke: var(--sheet); stroke-width: 1.5; stroke-dasharray: 4 3 }
 }
 .handle::before { content: ""; width: 6px; height: 0.75rem; margin-right: 0.2rem; border-inline: 2px dotted; opacity: 0.6 }
 .handle:active { cursor: grabbing }
+
+@container (max-width: 36rem) {
+  .quota span { top: 2px; bottom: auto; font-size: 0.75rem }
+  .closure :global(span) { top: 1.75rem }
+}

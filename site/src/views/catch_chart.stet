@@ -144,11 +144,11 @@ view Handle(name: Str, terms: Terms, day: Day, on.move: Day, ...div) {
 
 view Legend() {
   <ul class="legend">
-    <li><i class="swatch fleets"></i>"Reported, by fleet and date fished"</li>
-    <li><i class="swatch hatched estimate"></i>"Estimated, not yet reported"</li>
-    <li><i class="swatch excess"></i>"Over the quota"</li>
-    <li><i class="swatch stroke tally"></i>"Officials' tally on each day"</li>
-    <li><i class="swatch stroke replay"></i>"Tally with the deadline"</li>
-    <li><i class="swatch level"></i>"Where its catch stops"</li>
+    <li><i class="swatch fleets"></i>"Reported, by date fished"</li>
+    <li><i class="swatch hatched estimate"></i>"Estimated unreported"</li>
+    <li><i class="swatch excess"></i>"Over quota"</li>
+    <li><i class="swatch stroke tally"></i>"Officials' daily tally"</li>
+    <li><i class="swatch stroke replay"></i>"Tally with deadline"</li>
+    <li><i class="swatch level"></i>"Catch with deadline"</li>
   </ul>
 }

@@ -22,6 +22,6 @@ label { margin-left: 4.75rem; display: flex; align-items: center; justify-conten
 
 @media (max-width: 52rem) {
   .cursors { position: static; display: grid }
-  .play { position: static; flex-direction: row; order: 1; width: 100%; height: 2.5rem; margin-block: 0.4rem }
+  .play { position: static; flex-direction: row; gap: 0.5rem; order: 1; width: 100%; height: 2.5rem; margin-block: 0.4rem }
   label { margin: 0; order: 1 }
 }

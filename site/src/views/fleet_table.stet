@@ -61,7 +61,7 @@ pub view FleetTable(terms: Terms, curves: Curves) {
 }
 
 fn delay_text(line: Line) -> Text {
-  if line.fleet is none { "" } else { line.delay.map(it => days(it)) else "Not heard from" }
+  if line.fleet is none { "–" } else { line.delay.map(it => days(it)) else "Not heard from" }
 }
 
 view Name(fleet: Fleet?) {

@@ -4,3 +4,4 @@ li { display: grid; grid-template-columns: 3.1rem minmax(0, 1fr) auto; column-ga
 .received, del, small { color: var(--muted-foreground) }
 small { grid-column: 2 / -1; padding-left: 1.25rem }
 em { color: var(--ink); font-style: normal; font-weight: 600 }
+.next-year { grid-column: 1; padding: 0 }

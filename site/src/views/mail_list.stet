@@ -1,6 +1,6 @@
 // The last reports and corrections that officials had opened.
 import ../desk
-import ../rules/calendar { short_date }
+import ../rules/calendar { short_date, year_of }
 import ../rules/mail { Letter, latest_letters }
 import ../rules/season { Season }
 import ./words { days, tonnes }
@@ -30,6 +30,9 @@ view Entry(letter: Letter) {
       if letter.replaces is some(before) { <del>"{before}"</del> " → " }
       <b>{tonnes(letter.figure.tonnes)}</b>
     </span>
+    if year_of(letter.figure.received) != year_of(letter.fished) {
+      <small class="next-year">"{year_of(letter.figure.received)}"</small>
+    }
     <small>
       if letter.replaces is none {
         "Fished {short_date(letter.fished)}, took {days(letter.figure.received - letter.fished)}"

@@ -24,3 +24,10 @@ test "the list says so when nothing has come in" {
   tab.type("Date known", "2021-01-01")
   expect tab.is_visible("Nothing has come in yet.") and tab.count(css(".mail li")) == 0
 }
+
+test "a letter that arrives in the next year says so" {
+  tab = open_tab("/?known=2020-12-31&fished=2020-12-31")
+  expect tab.count(css(".next-year")) == 0
+  tab.type("Date known", "2021-12-31")
+  expect tab.texts(css(".next-year")).first() == "2021"
+}

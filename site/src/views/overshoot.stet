@@ -31,10 +31,10 @@ pub view Overshoot(season: Season, unreported: Int) {
         disabled={@actual.closed is none}
         on.click={desk.set_known(last_fished(season))}
       >
-        "On closing day"
+        "Go to closing day"
       </button>
       <button class="small" on.click={desk.set_known(day_of(season.terms.year + 1, 12, 31))}>
-        "At the end of {season.terms.year + 1}"
+        "Go to end of {season.terms.year + 1}"
       </button>
     </div>
   </section>

@@ -29,10 +29,10 @@ test "an open season says how much is left, and a settled one that nothing is ou
 
 test "the buttons go to closing day, once there has been one, and to the end of the next year" {
   tab = open_tab("/")
-  tab.click("At the end of 2022")
+  tab.click("Go to end of 2022")
   expect tab.value("Date known") == "2022-12-31"
-  tab.click("On closing day")
+  tab.click("Go to closing day")
   expect tab.value("Date known") == "2021-07-24"
   tab.type("Date known", "2021-07-23")
-  expect tab.is_disabled("On closing day")
+  expect tab.is_disabled("Go to closing day")
 }

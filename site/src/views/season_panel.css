@@ -22,3 +22,9 @@
   .details :global(.mail) { grid-area: auto }
   .verdicts { grid-template: none / repeat(auto-fit, minmax(min(17rem, 100%), 1fr)); padding: 1rem 0 0; border: 0; border-top: 1px solid var(--rule) }
 }
+
+@media (max-width: 32rem) {
+  .figures { display: grid; grid-template-columns: repeat(3, 1fr); align-items: end; column-gap: 0.5rem; width: 100% }
+  .figures > div, .figures > div:last-child { min-width: 0 }
+  .figures dd { font-size: 1.2rem }
+}

@@ -7,7 +7,7 @@ button.tile:hover { background: color-mix(in srgb, var(--fished) 8%, transparent
 button.tile[aria-pressed="true"] { background: var(--sheet); box-shadow: inset 0 0 0 1.5px var(--fished) }
 
 .year, .excess { position: absolute; inset-inline: 0; text-align: center; font-size: 0.75rem; line-height: 1 }
-.year { bottom: 0.3rem; color: var(--muted-foreground) }
+.year { z-index: 1; bottom: 0.3rem; color: var(--muted-foreground) }
 [aria-pressed="true"] .year { color: var(--fished); font-weight: 700 }
 .excess { top: 0.35rem; color: var(--over); font-weight: 600 }
 
@@ -24,5 +24,5 @@ button.tile[aria-pressed="true"] { background: var(--sheet); box-shadow: inset 0
 }
 
 @media (max-width: 52rem) {
-  .seasons { height: 5.5rem }
+  .seasons { height: 5.5rem; margin-top: 0.4rem }
 }

@@ -1,0 +1,31 @@
+// Says how the figures are worked out, and what they take for granted.
+
+pub view Method() {
+  <footer class="method">
+    <section>
+      <h3>"Two dates"</h3>
+      <p>
+        "The date fished says how much of a season to add up. The date known says which reports "
+        "officials had, and nothing on this page uses one that came later. A correction replaces "
+        "its earlier figure. The fleets and their landings are all invented."
+      </p>
+    </section>
+    <section>
+      <h3>"The estimate"</h3>
+      <p>
+        "Each fleet's delays are learned from this season and the two before it, allowing for slow "
+        "reports that can't have arrived yet. What's missing for a day is the fleet's recent pace, "
+        "times the share of reports that take longer. It doesn't foresee corrections, and it runs "
+        "low early in the first season, before any slow report has been seen."
+      </p>
+    </section>
+    <section>
+      <h3>"The replay"</h3>
+      <p>
+        "The fishery closes at the end of the day on which the tally reaches the quota, and doesn't "
+        "reopen. A replay assumes that every fleet meets the deadline with the same first figure, "
+        "that corrections keep their dates, and that boats fish as they did until the closure."
+      </p>
+    </section>
+  </footer>
+}
