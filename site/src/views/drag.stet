@@ -2,39 +2,49 @@
 import ../rules/calendar { Day }
 import ./plot { value_at }
 
+// A finger may only be starting to scroll the page, until it has gone this many pixels sideways.
+const finger_slack = 8.0
+
 // `start` is where the date stood before, and `offset` is how far that was from the pointer.
-data Grip { pointer: Int, start: Day, offset: Int }
+data Grip { pointer: Int, x: F64, start: Day, offset: Int, has_moved: Bool = false }
 
 // Pressing the box itself jumps there, while pressing a handle inside it picks the handle up.
 pub view DragArea(first: Day, last: Day, day: Day, on.move: Day, children: view(), ...div) {
   var grip: Grip? = none
 
+  fn held_by(event: PointerEvent) -> Grip? {
+    if @grip?.pointer == event.id { @grip } else { none }
+  }
+
+  fn move_to(event: PointerEvent, held: Grip) {
+    @grip = Grip { ..held, has_moved: true }
+    on.move((value_at(event.x, event.width, first, last) + held.offset).clamp(first, last))
+  }
+
   fn grab(event: PointerEvent) {
     if event.button != 0 or @grip is not none { return }
     pointed = value_at(event.x, event.width, first, last)
     offset = if event.target_is_self { 0 } else { day.clamp(first, last) - pointed }
-    @grip = Grip { pointer: event.id, start: day, offset }
-
-    // A finger may only be starting to scroll the page.
-    if event.target_is_self and not event.touch { follow(event) }
+    @grip = Grip { pointer: event.id, x: event.x, start: day, offset }
+    if event.target_is_self { follow(event) }
   }
 
   fn follow(event: PointerEvent) {
-    held = @grip else return
-    if held.pointer != event.id { return }
-    on.move((value_at(event.x, event.width, first, last) + held.offset).clamp(first, last))
+    held = held_by(event) else return
+    is_drag = not event.touch or held.has_moved or (event.x - held.x).abs() > finger_slack
+    if is_drag { move_to(event, held) }
   }
 
   fn let_go(event: PointerEvent) {
-    if @grip?.pointer != event.id { return }
-    if event.touch { follow(event) }
+    held = held_by(event) else return
+    is_tap = event.touch and not held.has_moved
+    if is_tap { move_to(event, held) }
     @grip = none
   }
 
   fn cancel(event: PointerEvent) {
-    held = @grip else return
-    if held.pointer != event.id { return }
-    on.move(held.start)
+    held = held_by(event) else return
+    if held.has_moved { on.move(held.start) }
     @grip = none
   }
 

@@ -89,3 +89,20 @@ test "a finger that scrolls the page over the chart leaves the date alone, but a
   tab.tap(css("#catch-plot"))
   expect tab.value("Date known") == "2021-07-02"
 }
+
+test "scrolling over the chart doesn't stop it playing, but a sideways drag takes over" {
+  tab = open_blank_tab()
+  tab.add_touch_screen()
+  tab.resize(390, 640)
+  tab.visit("/")
+  tab.set_frame_rate(2)
+  tab.click("Play")
+  tab.finger_down(css("#catch-plot"), 40.0, 100.0)
+  tab.finger_move(css("#catch-plot"), 42.0, 20.0)
+  tab.finger_up()
+  expect tab.is_visible("Pause")
+
+  tab.finger_down(css("#catch-plot"), 100.0, 100.0)
+  tab.finger_move(css("#catch-plot"), 0.0, 100.0)
+  expect tab.is_visible("Play") and tab.value("Date known") == "2021-01-01"
+}
