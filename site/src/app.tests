@@ -1,5 +1,5 @@
 import test_tabs { css, open_tab }
-import ./model { day, last_point, reported, whole_season }
+import ./model { day, is_across, last_point, reported, whole_season }
 
 with test_tabs
 
@@ -19,6 +19,12 @@ test "the strip shows each season as it was known, and none that hadn't opened" 
     share = F64(reported(season, season.terms.ends, day("2008-03-01"))) / F64(season.terms.quota)
     "+{(100.0 * share - 100.0).to_fixed(0)}%"
   })
+}
+
+test "each cursor crosses the strip in its own season" {
+  tab = open_tab("/?known=2019-07-02&fished=2010-07-02")
+  expect is_across(tab, ".seasons .known", "#season-2019", 0.5)
+  expect is_across(tab, ".seasons .fished", "#season-2010", 0.5)
 }
 
 test "a cursor's slider and its date follow each other" {

@@ -66,3 +66,15 @@ pub fn overshoot(season: Season, known: Int, deadline: Int = 9999) -> Int {
   last_day = closure(season, known, deadline: deadline) else season.terms.ends
   max(reported(season, last_day, known) - season.terms.quota, 0)
 }
+
+// Whether an element's middle is within two pixels of a fraction of the way across another.
+pub fn is_across(tab: BrowserTab, selector: Str, inside: Str, fraction: F64) -> Bool {
+  (box, frame) = (tab.bounding_box(css(selector)), tab.bounding_box(css(inside)))
+  (box.x + box.width / 2.0 - frame.x - fraction * frame.width).abs() < 2.0
+}
+
+// The same, for a fraction of the way up it.
+pub fn is_up(tab: BrowserTab, selector: Str, inside: Str, fraction: F64) -> Bool {
+  (box, frame) = (tab.bounding_box(css(selector)), tab.bounding_box(css(inside)))
+  (box.y + box.height / 2.0 - frame.y - (1.0 - fraction) * frame.height).abs() < 2.0
+}

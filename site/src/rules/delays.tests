@@ -1,5 +1,7 @@
 import ./calendar { day_of }
 import ./invent { invent }
+import ./samples { landed }
+import ./season { Season, Terms }
 
 // Each day for 30 days, 50 landings are reported after 2 days, and 50 more after 20.
 fn seen_after_a_month() -> List<Observation> {
@@ -46,4 +48,17 @@ test "nothing is known of a fleet's delays until one of its reports arrives" {
   archive = invent(1).as_of(day_of(2006, 1, 25))
   expect learn(archive, :meridian, 2006) is none
   expect learn(archive, :skerry, 2006) is not none
+}
+
+test "a season's delays are learned from it and the two before it" {
+  var archive = Archive(1000)
+  for year in 1..=5 {
+    var season = Season(Terms { year, opens: 100 * year, ends: 100 * year + 99, quota: 9 }, 1000)
+    season.add(landed(:norvik, 100 * year, [(101 * year, 1)]))
+    archive.add(season)
+  }
+
+  delays = learn(archive, :norvik, 4) else panic("nothing was learned")
+  expect [1, 2, 3, 4].map(days => delays.share_within(days).to_fixed(2))
+    == ["0.00", "0.33", "0.67", "1.00"]
 }

@@ -19,6 +19,15 @@ test "a correction shows on the day that it arrives, beside the figure that it r
   expect not tab.texts(css(".mail .weight")).has(entry)
 }
 
+test "a first report says how long it took" {
+  landing =
+    whole_season(2021).landings.first_where(it => it.fleet == :meridian) else panic("no landing")
+  took = landing.report.received - landing.fished
+  tab = open_tab("/?fished={date_of(landing.fished)}&known={date_of(landing.report.received + 1)}")
+  expect tab.texts(css(".mail .fleet-meridian small"))
+    .has("Fished {short_date(landing.fished)}, took {took} days")
+}
+
 test "the list says so when nothing has come in" {
   tab = open_tab("/")
   tab.type("Date known", "2021-01-01")

@@ -17,6 +17,16 @@ test "the account adds up to the overshoot, whatever the date fished" {
     == ["{account.sum().with_commas()} t {share}% over the quota"]
 }
 
+test "the remark adds the whole season's estimate, whatever the date fished" {
+  tab = open_tab("/?fished=2021-12-31")
+  unreported = tonnes_in(tab.texts(css(".figures dd"))[1])
+  share = F64(overshoot(whole_season(2021), day("2021-08-14")) + unreported) / 180.0
+  tab.type("Date fished", "2021-02-01")
+  expect tab.texts(css(".overshoot .remark")) == [
+    "With {unreported.with_commas()} t thought to be unreported, it's nearer {share.to_fixed(0)}% over.",
+  ]
+}
+
 test "an open season says how much is left, and a settled one that nothing is out" {
   tab = open_tab("/")
   tab.type("Date known", "2021-07-10")

@@ -1,5 +1,7 @@
 import test_tabs { BrowserTab, css, open_blank_tab, open_tab }
-import ../model { day, last_point, point_across, reported, tonnes_in, whole_season }
+import ../model {
+  closure, day, is_across, is_up, last_point, point_across, reported, tonnes_in, whole_season,
+}
 
 with test_tabs
 
@@ -19,6 +21,7 @@ test "the figures are for what was fished by one date and reported by the other"
   expect shown[0] == reported(whole_season(2021), day(fished), day(known))
   expect shown[2] == shown[0] + shown[1]
   expect (shown[1] == 0) == (known == "2026-12-31")
+  expect tab.is_visible("Together, {(F64(shown[2]) / 180.0).to_fixed(0)}% of quota")
 }
 
 test "the chart stacks the fleets up to the reported catch, with the estimate on top" {
@@ -33,6 +36,27 @@ test "the chart stacks the fleets up to the reported catch, with the estimate on
   // The tally is of what had been received on each day, and not of what had been fished.
   tally = tab.attribute(css("#catch-plot .tally:not(.replay)"), "d") else ""
   expect tally.contains(" L204,{reported(season, known, day("2021-07-24"))} ")
+}
+
+test "the heading doesn't speak of fishing that's still to come" {
+  tab = open_tab("/?known=2021-03-05&fished=2021-09-01")
+  expect tab.is_visible("Fished by 5 Mar, as known on 5 Mar 2021")
+}
+
+test "the quota, the closures and the cursors are drawn where they belong" {
+  tab = open_tab("/?fished=2021-04-02")
+  would_close = closure(whole_season(2021), day("2021-08-14"), deadline: 7) else 0
+  expect tab.attribute(css("#catch-plot .hatched"), "viewBox") == "0 -25200 364 25200"
+  for marker in [".quota", ".closure", ".would-close"] {
+    expect is_up(tab, marker, "#catch-plot", 18_000.0 / 25_200.0)
+  }
+
+  expect is_across(tab, ".closure", "#catch-plot", 204.0 / 364.0)
+  expect is_across(tab, ".would-close", "#catch-plot", F64(would_close - day("2021-01-01")) / 364.0)
+  expect is_across(tab, "#catch-plot .known", "#catch-plot", 225.0 / 364.0)
+  expect is_across(tab, "#catch-plot .fished", "#catch-plot", 0.25)
+  expect is_across(tab, ".delays .fished", ".delays .plot", 0.25)
+  expect is_up(tab, ".delays .deadline", ".delays .plot", 7.0 / 120.0)
 }
 
 test "the closure shows from the day that the tally reaches the quota" {
