@@ -65,7 +65,6 @@ pub fn Season.running_catch(self, fleet: Fleet) -> List<Int> {
 
   var changes = Changes(@terms.days())
   for at, landing in @landings {
-    invariant changes.amounts.size == @terms.days()
     invariant every day in 0..@terms.days() {
       changes.total_by(day) == caught_by(fleet, @landings[..at], @terms.opens + day)
     }

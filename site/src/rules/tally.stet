@@ -33,7 +33,6 @@ pub fn tally(season: Season, deadline: Deadline?) -> List<Int> {
   opens = season.terms.opens
   var changes = Changes(season.terms.days())
   for at, landing in season.landings {
-    invariant changes.amounts.size == season.terms.days()
     invariant every day in 0..season.terms.days() {
       changes.total_by(day) == on_the_books(season.landings[..at], opens + day, deadline)
     }
@@ -58,8 +57,9 @@ fn enter(edit changes: Changes, terms: Terms, landing: Landing, deadline: Deadli
   changes.add(arrival(landing, deadline) - opens, landing.report.tonnes)
   var standing = landing.report
   for at, correction in landing.corrections {
-    invariant changes.amounts.size == old changes.amounts.size
     invariant standing == (if at == 0 { landing.report } else { landing.corrections[at - 1] })
+
+    // The differences entered so far cancel out, leaving just the figure that stands.
     invariant every day in 0..changes.amounts.size {
       changes.total_by(day) - old changes.total_by(day)
         == (if standing.received <= opens + day {
@@ -111,6 +111,7 @@ pub proof fn stricter_is_never_worse(
     <= caught(season.landings, loose_closure else season.terms.ends)
 
   if loose_closure is some(closed) {
+    // On that day, each landing has at least as much on the books under the stricter deadline.
     sum_le(season.landings, it => booked(it, closed, loose), it => booked(it, closed, strict))
   }
 }
