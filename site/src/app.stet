@@ -1,6 +1,7 @@
 import icons { Icon }
 import site
 import ./desk
+import ./records { NoSubstitute, Records }
 import ./views/cursors { Cursors }
 import ./views/method { Method }
 import ./views/season_panel { SeasonPanel }
@@ -9,6 +10,8 @@ import ./views/treaty_panel { TreatyPanel }
 
 // The site can be served from any folder.
 const config = site.Config { base: "./" }
+
+with Records = NoSubstitute {}
 
 view Page() {
   <main>

@@ -1,8 +1,9 @@
 // The page's state: two cursors, a proposed deadline, and what was known where the cursors stand.
 import router
 import ./bookmark { Bookmark, last_history, longest_deadline }
+import ./records { whole_history }
 import ./rules/calendar { Day, day_of, year_of }
-import ./rules/invent { first_day, invent, last_day, last_fishing_day }
+import ./rules/invent { first_day, last_day, last_fishing_day }
 import ./rules/tally { Deadline }
 
 const days_played_a_second = 24.0
@@ -17,7 +18,7 @@ pub var is_playing = false
 
 // The whole history is private to this file. The views get only `archive`, which is how they're
 // kept from using a report before it was received.
-live history = invent(@history_number)
+live history = whole_history(@history_number)
 
 pub live archive = @history.as_of(@known)
 pub live year = year_of(@fished)
