@@ -11,6 +11,8 @@ pub fn Archive.new(today: Day) -> Archive { Archive { today } }
 pub fn Archive.add(edit self, take season: Season) {
   require season.terms.opens <= @today and season.known_on == @today
 
+  claim @today == old @today and @seasons == old @seasons + [season]
+
   @seasons.push(season)
 }
 
@@ -26,5 +28,8 @@ pub fn Archive.as_of(self, day: Day) -> Archive {
 }
 
 pub fn Archive.season(self, year: Int) -> read Season? {
+  claim (result is none) == @seasons.all(it => it.terms.year != year)
+  claim if result is some(season) { season.terms.year == year and @seasons.has(season) }
+
   @seasons.first_where(season => season.terms.year == year)
 }

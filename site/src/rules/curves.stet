@@ -15,6 +15,8 @@ pub fn Curve.likely(self, day: Int) -> Int { @reported[day] + @unreported[day] }
 pub data Curves { fleets: List<Curve>, overall: Curve }
 
 pub fn curves(archive: Archive, season: Season) -> Curves {
+  require archive.today == season.known_on
+
   spec days = season.terms.days()
   claim result.fleets.size == Fleet.all.size
   claim every at, fleet in Fleet.all {

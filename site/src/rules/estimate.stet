@@ -15,6 +15,8 @@ const days_of_precedent = 15.0
 
 // The last day on which there can have been any fishing so far.
 pub fn last_fished(season: Season) -> Day {
+  claim result <= season.known_on and result <= season.terms.ends
+
   closing_day(season, none) else min(season.known_on, season.terms.ends)
 }
 
@@ -22,6 +24,9 @@ pub fn last_fished(season: Season) -> Day {
 // not reported. A day is missing the fleet's pace, times the share of reports that take longer than
 // they've had. Corrections aren't foreseen.
 pub fn running_unreported(archive: Archive, season: Season, fleet: Fleet) -> List<Int> {
+  // A later archive would teach it delays that nobody had seen yet.
+  require archive.today == season.known_on
+
   claim result.size == season.terms.days()
 
   terms = season.terms

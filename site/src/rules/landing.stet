@@ -80,3 +80,10 @@ pub fn Landing.as_of(self, day: Day) -> Landing? {
   if day < @report.received { return none }
   Landing { ..self, corrections: @corrections.filter(it => it.received <= day) }
 }
+
+// Looking back from `known` finds the figures that really stood up to then, and no change after it.
+pub proof fn figures_stop_at(landing: Landing, seen: Landing, known: Day, day: Day) {
+  require landing.as_of(known) == seen
+
+  claim seen.tonnes_on(day) == landing.tonnes_on(min(day, known))
+}

@@ -26,6 +26,9 @@ pub fn Season.add(edit self, take landing: Landing) {
   require @terms.opens <= landing.fished <= @terms.ends
   require landing.latest().received <= @known_on
 
+  claim @terms == old @terms and @known_on == old @known_on
+  claim @landings == old @landings + [landing]
+
   @landings.push(landing)
 }
 

@@ -1,6 +1,6 @@
 // The officials' tally: the total that was on their books on each day. It's what closes a fishery.
 import ./calendar { Day }
-import ./landing { Landing }
+import ./landing { Landing, figures_stop_at }
 import ./running { Changes }
 import ./season { Season, Terms, caught }
 
@@ -90,6 +90,7 @@ pub spec fn closes_on(season: Season, deadline: Deadline?, closed: Day?) -> Bool
 
 pub fn closing_day(season: Season, deadline: Deadline?) -> Day? {
   claim closes_on(season, deadline, result)
+  claim if result is some(closed) { closed <= season.known_on }
 
   season.terms.opens + try tally(season, deadline).find_where(total => total >= season.terms.quota)
 }
@@ -114,4 +115,38 @@ pub proof fn stricter_is_never_worse(
     // On that day, each landing has at least as much on the books under the stricter deadline.
     sum_le(season.landings, it => booked(it, closed, loose), it => booked(it, closed, strict))
   }
+}
+
+// A closure is never foreseen, and one that has happened is never moved by what arrives later.
+pub proof fn closure_is_known_on_its_day(
+  season: Season,
+  closure: Day?,
+  earlier: Season,
+  closure_then: Day?,
+) {
+  require earlier.terms == season.terms
+  require earlier.landings == season.landings.filter_map(it => it.as_of(earlier.known_on))
+  require closes_on(season, none, closure) and closes_on(earlier, none, closure_then)
+
+  claim match closure {
+    some(closed) if closed <= earlier.known_on => closure_then == closed
+    else => closure_then is none
+  }
+
+  prove every day in season.terms.opens..=season.terms.ends {
+    on_the_books(earlier.landings, day, none)
+      == on_the_books(season.landings, min(day, earlier.known_on), none)
+  } by {
+    books_stop_at(season.landings, earlier.known_on, day)
+  }
+}
+
+// Looking back from `known` finds the books as they really were up to then, and no change after it.
+proof fn books_stop_at(landings: [Landing], known: Day, day: Day) {
+  claim on_the_books(landings.filter_map(it => it.as_of(known)), day, none)
+    == on_the_books(landings, min(day, known), none)
+
+  landing = landings.last() else return
+  books_stop_at(landings[..landings.size - 1], known, day)
+  if landing.as_of(known) is some(seen) { figures_stop_at(landing, seen, known, day) }
 }
