@@ -25,6 +25,10 @@ pub fn curves(archive: Archive, season: Season) -> Curves {
     }
   }
 
+  claim every at, fleet in Fleet.all {
+    result.fleets[at].unreported == running_unreported(archive, season, fleet)
+  }
+
   claim every day in 0..days {
     result.overall.reported[day] == caught(season.landings, season.terms.opens + day)
   }
