@@ -1,7 +1,9 @@
 // Learns how long a fleet's reports take, from the reports that have arrived.
 import ./archive { Archive }
 import ./fleet { Fleet }
+import ./landing { Landing }
 import ./running { Changes }
+import ./season { Season }
 
 // Habits change, so only this season and the two before it are learned from.
 const years_remembered = 3
@@ -44,14 +46,50 @@ pub fn Delays.median(self) -> Int { @shares.partition_point(share => share < 0.5
 
 // Returns none if the fleet hasn't been heard from.
 pub fn learn(archive: Archive, fleet: Fleet, year: Int) -> Delays? {
+  claim (result is none) == archive.seasons.all(season => {
+    not (year - 2 <= season.terms.year <= year) or season.landings.all(it => it.fleet != fleet)
+  })
+
+  claim if result is some(delays) { identical(delays, Delays(observe(archive, fleet, year))) }
+
+  observations = observe(archive, fleet, year)
+  if observations.is_empty() { none } else { Delays(observations) }
+}
+
+// The days on which a fleet's landings were fished and first reported.
+spec fn dates(landings: [Landing], fleet: Fleet) -> [(Int, Int)] {
+  landings.filter(it => it.fleet == fleet).map(it => (it.fished, it.report.received))
+}
+
+spec fn recent_dates(seasons: [Season], fleet: Fleet, year: Int) -> [(Int, Int)] {
+  seasons.filter(it => year - 2 <= it.terms.year <= year).flat_map(it => dates(it.landings, fleet))
+}
+
+// The same days, worked back from observations that were made on `today`.
+spec fn implied_dates(observations: [Observation], today: Int) -> [(Int, Int)] {
+  observations.map(it => (today - it.age, today - it.age + it.delay))
+}
+
+// One observation for each of the fleet's reports, which is as old as its landing really is. Any
+// older, and `Delays` would stop allowing for the slow reports that can't have arrived yet.
+fn observe(archive: Archive, fleet: Fleet, year: Int) -> List<Observation> {
+  claim implied_dates(result, archive.today) == recent_dates(archive.seasons, fleet, year)
+
   var observations = List<Observation>()
-  for season in archive.seasons {
+  for seasons_done, season in archive.seasons {
+    spec earlier = recent_dates(archive.seasons[..seasons_done], fleet, year)
+
+    invariant implied_dates(observations, archive.today) == earlier
+
     if not (year - years_remembered < season.terms.year <= year) { continue }
-    for landing in season.landings {
+    for at, landing in season.landings {
+      invariant implied_dates(observations, archive.today)
+        == earlier + dates(season.landings[..at], fleet)
+
       if landing.fleet != fleet { continue }
       observations.push(Observation { delay: landing.delay(), age: archive.today - landing.fished })
     }
   }
 
-  if observations.is_empty() { none } else { Delays(observations) }
+  observations
 }

@@ -1,7 +1,7 @@
 import ./calendar { day_of }
 import ./invent { invent }
 import ./samples { landed }
-import ./season { Season, Terms }
+import ./season { Terms }
 
 // Each day for 30 days, 50 landings are reported after 2 days, and 50 more after 20.
 fn seen_after_a_month() -> List<Observation> {
@@ -61,4 +61,21 @@ test "a season's delays are learned from it and the two before it" {
   delays = learn(archive, :norvik, 4) else panic("nothing was learned")
   expect [1, 2, 3, 4].map(days => delays.share_within(days).to_fixed(2))
     == ["0.00", "0.33", "0.67", "1.00"]
+}
+
+test "an archive's recent landings are known to be too young to have shown a slow report" {
+  var season = Season(Terms { year: 1970, opens: 0, ends: 99, quota: 9999 }, 200)
+  for day in 0..30 {
+    season.add(landed(:norvik, day, [(day + 2, 1)]))
+    season.add(landed(:norvik, day, [(day + 20, 1)]))
+    season.add(landed(:skerry, day, [(day, 1)]))
+  }
+
+  var archive = Archive(29)
+  archive.add(season.as_of(29))
+  expect observe(archive, :norvik, 1970).size == 28 + 10
+
+  delays = learn(archive, :norvik, 1970) else panic("nothing was learned")
+  expect [1, 2, 19, 20].map(days => delays.share_within(days).to_fixed(2))
+    == ["0.00", "0.50", "0.50", "1.00"]
 }

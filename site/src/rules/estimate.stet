@@ -29,6 +29,11 @@ pub fn running_unreported(archive: Archive, season: Season, fleet: Fleet) -> Lis
 
   claim result.size == season.terms.days()
 
+  // A fleet that has never been heard from isn't blamed for anything.
+  claim if archive.seasons.all(past => past.landings.all(it => it.fleet != fleet)) {
+    result.all(total => total == 0)
+  }
+
   terms = season.terms
   delays = learn(archive, fleet, terms.year) else return List.filled(terms.days(), 0)
   last_day = last_fished(season)
