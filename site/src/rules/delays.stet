@@ -41,8 +41,9 @@ pub fn Delays.new(observations: [Observation]) -> Delays {
 
 pub fn Delays.share_within(self, days: Size) -> F64 { @shares[min(days, @shares.size - 1)] }
 
-// The number of days within which half of the reports arrive.
-pub fn Delays.median(self) -> Int { @shares.partition_point(share => share < 0.5) }
+// The number of days within which half of the reports arrive. A share is a long product, so one
+// that's exactly a half can come out a hair under.
+pub fn Delays.median(self) -> Int { @shares.partition_point(share => share < 0.5 - 1e-9) }
 
 // Returns none if the fleet hasn't been heard from.
 pub fn learn(archive: Archive, fleet: Fleet, year: Int) -> Delays? {

@@ -44,6 +44,19 @@ test "the median is the delay that half of the reports meet" {
   expect Delays([1, 2, 9, 30, 40].map(delay => Observation { delay, age: 99 })).median() == 9
 }
 
+test "exactly half of the reports are enough for the median, however the shares round" {
+  for half in 1..=40 {
+    delays = Delays(List.filled_by(2 * half, delay => Observation { delay, age: 99 }))
+    expect delays.median() == half - 1
+  }
+}
+
+test "with every report in, the median is the middle delay" (first: u8, others: List<u8>) {
+  sorted = ([first] + others).sorted()
+  expect Delays(sorted.map(delay => Observation { delay, age: 255 })).median()
+    == sorted[(sorted.size - 1) / 2]
+}
+
 test "nothing is known of a fleet's delays until one of its reports arrives" {
   archive = invent(1).as_of(day_of(2006, 1, 25))
   expect learn(archive, :meridian, 2006) is none
