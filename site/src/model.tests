@@ -67,6 +67,64 @@ pub fn overshoot(season: Season, known: Int, deadline: Int = 9999) -> Int {
   max(reported(season, last_day, known) - season.terms.quota, 0)
 }
 
+// For each wait up to the longest seen, the share of a fleet's reports that take no longer. Each
+// longer delay is compared only with quicker reports whose landings are old enough to have shown it.
+pub fn shares(history: [Season], year: Int, known: Int, fleet: Fleet) -> List<F64> {
+  reports = history
+    .filter(season => year - season.terms.year is 0..=2)
+    .flat_map(season => season.landings.filter(it => it.fleet == fleet))
+    .filter(it => it.report.received <= known)
+    .map(it => (it.report.received - it.fished, known - it.fished))
+  longest = reports.map(it => it.0).max() else return []
+  odds = List.filled_by(longest + 1, delay => {
+    quicker = max(reports.count(it => it.0 < delay <= it.1), 1)
+    F64(quicker) / F64(quicker + reports.count(it => it.0 == delay))
+  })
+
+  List.filled_by(longest + 1, wait => {
+    var share = if reports.any(it => it.0 <= wait) { 1.0 } else { 0.0 }
+    for longer in odds[wait + 1..] { share *= longer }
+    share
+  })
+}
+
+fn last_fishing(season: Season, known: Int) -> Int {
+  closure(season, known) else min(known, season.terms.ends)
+}
+
+// Tonnes for each day's worth of reports, counting a day 1% less than the day after it.
+fn pace(season: Season, known: Int, fleet: Fleet, arrived: [F64], before: F64?) -> F64 {
+  last = last_fishing(season, known)
+  var days = if before is none { 0.0 } else { 15.0 * 0.99.pow(F64(last + 1 - season.terms.opens)) }
+  var tonnes = days * (before else 0.0)
+  for fished in season.terms.opens..=last {
+    worth = 0.99.pow(F64(last - fished))
+    landings = season.landings.filter(it => it.fleet == fleet and it.fished == fished)
+    tonnes += worth * F64(landings.sum(it => weight(it, known)))
+    days += worth * (arrived.get(known - fished) else 1.0)
+  }
+
+  if days == 0.0 { 0.0 } else { tonnes / days }
+}
+
+// What a fleet is thought to have fished by one date and not reported by another, before rounding.
+pub fn unreported(history: [Season], year: Int, fished: Int, known: Int, fleet: Fleet) -> F64 {
+  season = history.first_where(it => it.terms.year == year) else panic("there is no such season")
+  arrived = shares(history, year, known, fleet)
+  before = history
+    .first_where(it => it.terms.year == year - 1)
+    .map(it => pace(it, known, fleet, arrived, none))
+  var days_missing = 0.0
+  for each_day in season.terms.opens..=min(fished, last_fishing(season, known)) {
+    days_missing += 1.0 - (arrived.get(known - each_day) else 1.0)
+  }
+
+  days_missing * pace(season, known, fleet, arrived, before)
+}
+
+// The model multiplies in another order, so an exact half may be rounded either way.
+pub fn rounds_to(exact: F64, whole: Int) -> Bool { (exact - F64(whole)).abs() <= 0.500001 }
+
 // Whether an element's middle is within two pixels of a fraction of the way across another.
 pub fn is_across(tab: BrowserTab, selector: Str, inside: Str, fraction: F64) -> Bool {
   (box, frame) = (tab.bounding_box(css(selector)), tab.bounding_box(css(inside)))

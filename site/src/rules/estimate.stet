@@ -4,7 +4,7 @@ import ./calendar { Day }
 import ./delays { Delays, learn }
 import ./fleet { Fleet }
 import ./season { Season }
-import ./tally { closing_day }
+import ./tally { closing_day, on_the_books }
 
 // In judging a fleet's pace, each day counts for this much of the day after it. That halves the
 // weight of a day in ten weeks.
@@ -16,6 +16,13 @@ const days_of_precedent = 15.0
 // The last day on which there can have been any fishing so far.
 pub fn last_fished(season: Season) -> Day {
   claim result <= season.known_on and result <= season.terms.ends
+  claim every day in season.terms.opens..result {
+    on_the_books(season.landings, day, none) < season.terms.quota
+  }
+
+  claim result == season.known_on
+    or result == season.terms.ends
+    or on_the_books(season.landings, result, none) >= season.terms.quota
 
   closing_day(season, none) else min(season.known_on, season.terms.ends)
 }
@@ -28,6 +35,11 @@ pub fn running_unreported(archive: Archive, season: Season, fleet: Fleet) -> Lis
   require archive.today == season.known_on
 
   claim result.size == season.terms.days()
+
+  // Nothing is thought to be fished after the closure, or after the date known.
+  claim every day in 1..result.size {
+    if last_fished(season) < season.terms.opens + day { result[day] == result[day - 1] }
+  }
 
   // A fleet that has never been heard from isn't blamed for anything.
   claim if archive.seasons.all(past => past.landings.all(it => it.fleet != fleet)) {

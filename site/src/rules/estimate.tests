@@ -1,5 +1,6 @@
+import ../model
 import ./invent { invent }
-import ./samples { Few, Sample, landed, season_of }
+import ./samples { Few, Known, Sample, history_of, landed, season_of }
 import ./season { Terms }
 
 // A fleet lands 10 t on each of the first 80 days, and reports each landing 20 days later.
@@ -76,4 +77,19 @@ test "the estimate for a day doesn't change with what arrives after it" {
   archive.add(other)
   known = archive.as_of(70)
   expect running_unreported(known, known.seasons[0], :calder) == estimate_on(70)
+}
+
+test "the estimate agrees with a plain model" (samples: [List<Sample>; 4], known: Known, day: Few) {
+  history = history_of(samples)
+  archive = history.as_of(known)
+  for season in archive.seasons {
+    for fleet in Fleet.all {
+      running = running_unreported(archive, season, fleet)
+      for at in [Int(day), 19] {
+        (year, fished) = (season.terms.year, season.terms.opens + at)
+        exact = model.unreported(history.seasons, year, fished, known, fleet)
+        expect model.rounds_to(exact, running[at])
+      }
+    }
+  }
 }

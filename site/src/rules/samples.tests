@@ -1,5 +1,6 @@
 // Seasons for the tests of the rules: one that's small enough to work out by hand, and any number
 // that are generated.
+import ./archive { Archive }
 import ./fleet { Fleet }
 import ./landing { Figure, Landing }
 import ./season { Season, Terms }
@@ -30,16 +31,28 @@ pub type Few = Int where 0 <= it <= 14
 pub data Sample { fleet: Fleet, day: Few, delay: Few, tonnes: Few, corrections: List<(Few, Few)> }
 
 // It runs from day 100 to day 119, with a quota of 25 t, so that days and totals often tie.
-pub fn season_of(samples: [Sample]) -> Season {
-  var season = Season(Terms { year: 1970, opens: 100, ends: 119, quota: 25 }, 1_000_000)
+// Each later year's season follows straight on.
+pub fn season_of(samples: [Sample], year: Int = 1970) -> Season {
+  opens = 100 + 20 * (year - 1970)
+  var season = Season(Terms { year, opens, ends: opens + 19, quota: 25 }, 1_000_000)
   for sample in samples {
-    var figures: List<(Int, Int)> = [(100 + sample.day + sample.delay, sample.tonnes)]
+    var figures: List<(Int, Int)> = [(opens + sample.day + sample.delay, sample.tonnes)]
     for correction in sample.corrections {
       figures.push((figures[figures.size - 1].0 + 1 + correction.0, correction.1))
     }
 
-    season.add(landed(sample.fleet, 100 + sample.day, figures))
+    season.add(landed(sample.fleet, opens + sample.day, figures))
   }
 
   season
 }
+
+// Four seasons in a row, from 1970 to 1973, which is one more than delays are learned from.
+pub fn history_of(samples: [List<Sample>; 4]) -> Archive {
+  var archive = Archive(1_000_000)
+  for at, some_samples in samples { archive.add(season_of(some_samples, year: 1970 + at)) }
+  archive
+}
+
+// Any day from that history's opening until well after its end.
+pub type Known = Int where 100 <= it <= 220

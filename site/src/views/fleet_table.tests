@@ -1,5 +1,7 @@
 import test_tabs { css, open_tab }
-import ../model { day, reported, tonnes_in, whole_season }
+import ../model { day, reported, rounds_to, shares, tonnes_in, unreported, whole_season }
+import ../rules/calendar { year_of }
+import ../rules/invent { invent }
 
 with test_tabs
 
@@ -33,4 +35,26 @@ test "delays are learned only from the reports that had arrived" {
     .map(it => it.report.received - it.fished)
     .sorted()
   expect tab.texts(css(".delay"))[0] == "{delays[(delays.size - 1) / 2]} days"
+}
+
+test "each fleet has its own estimate and usual delay, as the model works them out" {
+  (fished, known) = each(
+    ("2021-07-24", "2021-08-14"),
+    ("2021-06-10", "2021-08-14"),
+    ("2006-12-31", "2006-04-20"),
+    ("2013-01-20", "2013-01-25"),
+    ("2007-12-31", "2008-01-10"),
+  )
+  (history, year) = (invent(1).seasons, year_of(day(fished)))
+  tab = open_tab("/?fished={fished}&known={known}")
+  (estimates, delays) = (tab.texts(css(".fleets .unreported")), tab.texts(css(".delay")))
+  for row, fleet in Fleet.all.reversed() {
+    exact = unreported(history, year, day(fished), day(known), fleet)
+    expect rounds_to(exact, tonnes_in(estimates[row]))
+
+    // In January 2013, exactly half of Meridian's reports had taken 68 days or less.
+    usual = shares(history, year, day(known), fleet).count(share => share < 0.499999)
+    expect delays[row] == usual.with_noun("day", "days")
+    expect tab.texts(css(".fleets .name"))[row].starts_with(fleet.title)
+  }
 }
