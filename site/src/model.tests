@@ -11,7 +11,12 @@ pub fn day(date: Str) -> Int {
   (time.Date.parse(date) else panic("that isn't a date")).day_number()
 }
 
-pub fn whole_season(year: Int) -> Season { invent(1).seasons[year - 2006] }
+pub fn whole_season(year: Int, history: Int = 1) -> Season { invent(history).seasons[year - 2006] }
+
+// Few histories have a season that runs to its end without closing. In the first of these, late
+// reports then take 2023 over its quota. In the second, 2009 stays under it.
+pub const over_without_closing = 202
+pub const under_without_closing = 4141
 
 pub fn weight(landing: Landing, known: Int) -> Int {
   var tonnes = 0
@@ -68,7 +73,8 @@ pub fn overshoot(season: Season, known: Int, deadline: Int = 9999) -> Int {
 }
 
 // For each wait up to the longest seen, the share of a fleet's reports that take no longer. Each
-// longer delay is compared only with quicker reports whose landings are old enough to have shown it.
+// longer delay is compared only with quicker reports whose landings are old enough to have shown
+// it.
 pub fn shares(history: [Season], year: Int, known: Int, fleet: Fleet) -> List<F64> {
   reports = history
     .filter(season => year - season.terms.year is 0..=2)

@@ -2,9 +2,16 @@
 import ./archive { Archive }
 import ./outcome { outcome }
 import ./season { Season }
-import ./tally { Deadline, closing_day }
+import ./tally { Deadline, closes_on, closing_day }
+
+// Fishing goes on until the season's last day, unless the tally reaches the quota first.
+spec fn is_open(season: Season) -> Bool {
+  season.known_on < season.terms.ends and closes_on(season, none, none)
+}
 
 pub fn has_stopped(season: Season) -> Bool {
+  claim result == not is_open(season)
+
   season.terms.ends <= season.known_on or closing_day(season, none) is not none
 }
 
@@ -12,6 +19,17 @@ pub fn has_stopped(season: Season) -> Bool {
 pub data Bargain { seasons: Int = 0, overshoot: Int = 0, reports: Int = 0, hurried: Int = 0 }
 
 pub fn bargain(archive: Archive, deadline: Deadline?) -> Bargain {
+  // Every season that's over counts, whether or not it reached its quota.
+  spec over = archive.seasons.filter(it => not is_open(it))
+  claim result.seasons == over.size
+  claim result.overshoot == over.sum(it => outcome(it, deadline).overshoot)
+  claim result.reports == over.sum(it => it.landings.size)
+  claim result.hurried == over.sum(
+    season => season.landings.count(
+      it => deadline is some(days) and it.fished + days < it.report.received
+    )
+  )
+
   var total = Bargain {}
   for season in archive.seasons {
     if not has_stopped(season) { continue }

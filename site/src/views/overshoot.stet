@@ -4,13 +4,14 @@ import ../rules/calendar { day_of, short_date }
 import ../rules/estimate { last_fished }
 import ../rules/outcome { breakdown, outcome }
 import ../rules/season { Season }
+import ../rules/treaty { has_stopped }
 import ./words { percent, signed_tonnes, tonnes }
 
 // `unreported` is the estimate for the whole season.
 pub view Overshoot(season: Season, unreported: Int) {
   live actual = outcome(season, none)
   live quota = season.terms.quota
-  live is_open = @actual.closed is none and season.known_on < season.terms.ends
+  live is_open = not has_stopped(season)
 
   <section class="overshoot">
     <h3>"The overshoot"</h3>

@@ -1,5 +1,8 @@
 import test_tabs { css, open_tab }
-import ../model { day, overshoot, reported, tonnes_in, whole_season }
+import ../model {
+  closure, day, over_without_closing, overshoot, reported, tonnes_in, under_without_closing,
+  whole_season,
+}
 
 with test_tabs
 
@@ -45,4 +48,34 @@ test "the buttons go to closing day, once there has been one, and to the end of 
   expect tab.value("Date known") == "2021-07-24"
   tab.type("Date known", "2021-07-23")
   expect tab.is_disabled("Go to closing day")
+}
+
+test "a season that never closes is open until its last day, and then under the quota" {
+  season = whole_season(2009, history: under_without_closing)
+  expect closure(season, day("2026-12-31")) is none
+
+  (known, verdict, words) = each(
+    ("2009-12-30", "Still open", "to go"),
+    ("2009-12-31", "None", "under the quota"),
+    ("2026-12-31", "None", "under the quota"),
+  )
+  left = season.terms.quota - reported(season, season.terms.ends, day(known))
+  tab = open_tab("/?history={under_without_closing}&fished=2009-12-31&known={known}")
+  expect tab.texts(css(".overshoot .headline")) == ["{verdict} {left.with_commas()} t {words}"]
+  expect tab.texts(css(".account dd")).sum(it => tonnes_in(it)) == -left
+  expect tab.is_visible("No more late reports are expected.") == (known == "2026-12-31")
+  expect tab.is_disabled("Go to closing day") and tab.count(css(".closure")) == 0
+  expect tab.count(css("#season-2009 .excess")) == 0 and tab.count(css("#season-2008 .excess")) == 1
+}
+
+test "late reports can take a season over its quota though it never closed" {
+  (season, known) = (whole_season(2023, history: over_without_closing), day("2024-12-31"))
+  expect closure(season, known) is none
+
+  tab = open_tab("/?history={over_without_closing}&fished=2023-12-31&known=2024-12-31")
+  expect tab.texts(css(".overshoot .headline"))
+    == ["{overshoot(season, known).with_commas()} t 11% over the quota"]
+  expect tab.texts(css(".account dt"))[0] == "Counted by 31 Dec"
+  expect tab.texts(css(".account dd")).sum(it => tonnes_in(it)) == overshoot(season, known)
+  expect tab.is_disabled("Go to closing day") and tab.count(css(".closure")) == 0
 }

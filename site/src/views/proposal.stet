@@ -4,6 +4,7 @@ import ../desk
 import ../rules/calendar { short_date }
 import ../rules/outcome { Outcome, outcome }
 import ../rules/season { Season }
+import ../rules/treaty { has_stopped }
 import ./words { days, percent, tonnes }
 
 pub view DeadlineSlider(label: Str) {
@@ -37,7 +38,7 @@ pub view Proposal(season: Season, is_provisional: Bool) {
       if is_provisional {
         <p class="remark">"Reports are still out, and they may bring that closure forward."</p>
       }
-    } else if is_provisional or season.known_on < season.terms.ends {
+    } else if is_provisional or not has_stopped(season) {
       <p class="headline"><b>"Too soon to say"</b></p>
       <p class="effect">
         "The reports received so far don't reach the quota, even if they're moved up to the deadline."

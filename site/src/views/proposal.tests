@@ -1,5 +1,8 @@
 import test_tabs { css, open_tab }
-import ../model { closure, day, last_point, overshoot, reported, whole_season }
+import ../model {
+  closure, day, last_point, over_without_closing, overshoot, reported, under_without_closing,
+  whole_season,
+}
 
 with test_tabs
 
@@ -43,4 +46,32 @@ test "a deadline that's too loose to matter changes nothing" {
   tab.type("Reporting deadline", "90")
   expect tab.has_text(css(".proposal .headline"), "the same day")
   expect tab.is_visible("The reported catch would be the same.")
+}
+
+test "a replay says that there's no closure only once the season is over and its reports are in" {
+  season = whole_season(2009, history: under_without_closing)
+  expect closure(season, day("2026-12-31"), deadline: 7) is none
+
+  (known, verdict) = each(
+    ("2009-12-30", "Too soon to say"),
+    ("2009-12-31", "Too soon to say"),
+    ("2010-12-31", "No closure"),
+  )
+  tab = open_tab("/?history={under_without_closing}&fished=2009-12-31&known={known}")
+  expect tab.texts(css(".proposal .headline")) == [verdict]
+  expect tab.count(css(".would-close")) == 0
+}
+
+test "it's too soon to say on the first day of the record, when nothing is thought to be out" {
+  tab = open_tab("/?fished=2006-01-01&known=2006-01-01")
+  expect tab.is_visible("Nothing is thought to be unreported yet.")
+  expect tab.texts(css(".proposal .headline")) == ["Too soon to say"]
+}
+
+test "a deadline can close a season that really stayed open" {
+  season = whole_season(2023, history: over_without_closing)
+  closed = closure(season, day("2024-12-31"), deadline: 7) else panic("it never closes")
+  tab = open_tab("/?history={over_without_closing}&fished=2023-12-31&known=2024-12-31")
+  expect tab.texts(css(".proposal .headline"))
+    == ["Closes {short_date(closed)} instead of staying open"]
 }

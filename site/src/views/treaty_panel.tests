@@ -1,6 +1,9 @@
 import test_tabs { css, open_tab }
-import ../model { closure, day, overshoot, tonnes_in, whole_season }
+import ../model {
+  closure, day, over_without_closing, overshoot, tonnes_in, under_without_closing, whole_season,
+}
 import ../rules/calendar { short_date }
+import ../rules/invent { invent }
 
 with test_tabs
 
@@ -57,4 +60,29 @@ test "before the first closure there's nothing to compare" {
   tab.type("Date known", "2006-01-01")
   expect tab.is_visible("Move the date known past the first closure to compare deadlines.")
   expect tab.count(css(".bar")) == 0
+}
+
+test "a season that never reaches its quota is counted from its last day" {
+  tab = open_tab("/?history={under_without_closing}&known=2009-12-30")
+  expect tab.has_text(css(".treaty"), "3 seasons had ended by 30 Dec 2009.")
+  expect not tab.is_visible("Show 2009")
+  tab.type("Date known", "2009-12-31")
+  expect tab.has_text(css(".treaty"), "4 seasons had ended by 31 Dec 2009.")
+  expect tab.is_visible("Show 2009")
+  tab.type("Date known", "2010-06-01")
+  expect tab.texts(css(".season-table tbody tr"))[0] == "2009 19,000 t Never 0 t Never 0 t"
+}
+
+test "the totals include the overshoot of a season that never closed" {
+  (seasons, known) = (invent(over_without_closing).seasons[..18].list(), day("2024-06-01"))
+  (actual, replayed) = (overshoot(seasons[17], known), overshoot(seasons[17], known, deadline: 7))
+  closed = closure(seasons[17], known, deadline: 7) else panic("it never closes")
+  expect actual > replayed > 0
+
+  tab = open_tab("/?history={over_without_closing}&known=2024-06-01")
+  expect tab.texts(css(".season-table tbody tr"))[0]
+    == "2023 23,000 t Never {actual.with_commas()} t {short_date(closed)} {replayed} t"
+  remaining = tab.texts(css(".remaining")).map(it => tonnes_in(it))
+  expect remaining[2] == seasons.sum(it => overshoot(it, known, deadline: 7))
+  expect remaining[9] == seasons.sum(it => overshoot(it, known))
 }
