@@ -3,6 +3,7 @@ import fields
 import extra/data_table
 import ../desk
 import ../rules/calendar { short_date }
+import ../rules/curves { curves }
 import ../rules/outcome { outcome }
 import ../rules/season { Season }
 import ../rules/treaty { has_stopped }
@@ -17,6 +18,7 @@ data Line {
   overshoot: Int,
   would_close: Int?,
   would_overshoot: Int,
+  may_yet_close: Bool,
 }
 
 Line is fields.Fields
@@ -31,7 +33,12 @@ fn line_for(season: Season, deadline: Int) -> Line {
     overshoot: actual.overshoot,
     would_close: replay.closed.map(day => day - opens),
     would_overshoot: replay.overshoot,
+    may_yet_close: replay.closed is none and has_reports_out(season),
   }
+}
+
+fn has_reports_out(season: Season) -> Bool {
+  curves(desk.archive, season).overall.unreported[season.terms.days() - 1] > 0
 }
 
 fn Line.date(self, closed: Int?) -> Text {
@@ -69,7 +76,9 @@ pub view SeasonTable() {
         "quota" => "{tonnes(line.quota)}"
         "closed" => "{line.date(line.closed)}"
         "overshoot" => <span class="actual">{tonnes(line.overshoot)}</span>
-        "would_close" => <span class="proposed">{line.date(line.would_close)}</span>
+        "would_close" => <span class="proposed">
+          if line.may_yet_close { "Too soon" } else { {line.date(line.would_close)} }
+        </span>
         else => <span class="proposed">{tonnes(line.would_overshoot)}</span>
       }
     }

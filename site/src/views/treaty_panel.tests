@@ -86,3 +86,12 @@ test "the totals include the overshoot of a season that never closed" {
   expect remaining[2] == seasons.sum(it => overshoot(it, known, deadline: 7))
   expect remaining[9] == seasons.sum(it => overshoot(it, known))
 }
+
+test "the table doesn't say that a replay never closes while reports are still out" {
+  season = whole_season(2023, history: over_without_closing)
+  expect closure(season, day("2023-12-31"), deadline: 7) is none
+  expect closure(season, day("2024-12-31"), deadline: 7) is not none
+
+  tab = open_tab("/?history={over_without_closing}&known=2023-12-31")
+  expect tab.texts(css(".season-table tbody tr"))[0] == "2023 23,000 t Never 0 t Too soon 0 t"
+}
