@@ -26,6 +26,9 @@ pub type Landing {
 pub fn Landing.new(fleet: Fleet, fished: Day, report: Figure) -> Landing {
   require fished <= report.received
 
+  claim result.fleet == fleet and result.fished == fished
+  claim result.report == report and result.tonnes() == report.tonnes
+
   Landing { fleet, fished, report }
 }
 

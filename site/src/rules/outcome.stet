@@ -22,6 +22,10 @@ pub data Breakdown { on_the_day: Int = 0, late_reports: Int = 0, corrections: In
 
 pub fn breakdown(season: Season, last_day: Day) -> Breakdown {
   claim result.on_the_day == on_the_books(season.landings, last_day, none)
+  claim result.late_reports == season.landings.sum(it => {
+    if it.fished <= last_day < it.report.received { it.report.tonnes } else { 0 }
+  })
+
   claim result.on_the_day + result.late_reports + result.corrections
     == caught(season.landings, last_day)
 

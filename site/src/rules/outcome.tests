@@ -15,3 +15,8 @@ test "a catch is split into what was seen in time, late reports and corrections"
   expect breakdown(small_season(), 110)
     == Breakdown { on_the_day: 110, late_reports: 60, corrections: 11 }
 }
+
+test "what was fished after the last day is in no part of the split" {
+  expect breakdown(small_season(), 106)
+    == Breakdown { on_the_day: 70, late_reports: 50, corrections: 10 }
+}

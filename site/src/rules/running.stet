@@ -44,6 +44,8 @@ pub fn Changes.totals(self) -> List<Int> {
 
 // Adds several running totals together, for their first `days` days.
 pub fn add_up(parts: [List<Int>], days: Size) -> List<Int> {
+  require parts.all(part => days <= part.size)
+
   claim result.size == days
   claim every day, total in result { total == parts.sum(part => part[day]) }
 

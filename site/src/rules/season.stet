@@ -8,7 +8,12 @@ import ./running { Changes }
 // it's closed early because the quota that all the fleets share has been reached.
 pub data Terms { year: Int, opens: Day, ends: Day, quota: Tonnes } where opens <= ends and quota > 0
 
-pub fn Terms.days(self) -> Size { @ends - @opens + 1 }
+pub fn Terms.days(self) -> Size {
+  // Claims about "every day of the season" count by this, so it mustn't stop short.
+  claim @opens + (result - 1) == @ends
+
+  @ends - @opens + 1
+}
 
 pub type Season {
   pub readonly terms: Terms,
@@ -33,7 +38,12 @@ pub fn Season.add(edit self, take landing: Landing) {
 }
 
 // How many of the season's days had come by the day that it's known on.
-pub fn Season.days_so_far(self) -> Size { (@known_on - @terms.opens + 1).clamp(0, @terms.days()) }
+pub fn Season.days_so_far(self) -> Size {
+  claim every day in 0..@terms.days() { (day < result) == (@terms.opens + day <= @known_on) }
+  claim result <= @terms.days()
+
+  (@known_on - @terms.opens + 1).clamp(0, @terms.days())
+}
 
 // The season as it was known on an earlier day.
 pub fn Season.as_of(self, day: Day) -> Season {
