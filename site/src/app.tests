@@ -1,5 +1,5 @@
 import test_tabs { css, open_tab }
-import ./model { day, is_across, last_point, reported, whole_season }
+import ./model { day, heights, is_across, last_point, over_without_closing, reported, whole_season }
 
 with test_tabs
 
@@ -21,8 +21,18 @@ test "the strip shows each season as it was known, and none that hadn't opened" 
   })
 }
 
+test "the strip keeps a season's estimate into the next year, while its reports are still out" {
+  tab = open_tab("/?history={over_without_closing}&known=2024-02-20&fished=2023-12-31")
+  expect heights(tab, "#season-2023 .estimate") == heights(tab, "#catch-plot .estimate")
+  expect last_point(tab, "#season-2023 .estimate") > last_point(tab, "#season-2023 .over")
+
+  // Its scale is one and a half times the quota of 23,000 t.
+  expect tab.attribute(css("#season-2023 .hatched"), "viewBox") == "0 -34500 364 34500"
+}
+
 test "each cursor crosses the strip in its own season" {
   tab = open_tab("/?known=2019-07-02&fished=2010-07-02")
+  expect is_across(tab, ".seasons .unknown", ".seasons", (13.5 / 21.0 + 1.0) / 2.0)
   expect is_across(tab, ".seasons .known", "#season-2019", 0.5)
   expect is_across(tab, ".seasons .fished", "#season-2010", 0.5)
 }

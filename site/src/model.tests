@@ -41,6 +41,21 @@ pub fn last_point(tab: BrowserTab, selector: Str) -> (Int, Int) {
   (x.to_int() else panic("x isn't a number"), y?.to_int() else panic("y isn't a number"))
 }
 
+// The height of a path that `plot` drew, on each of its days. It has no points where it's flat.
+pub fn heights(tab: BrowserTab, selector: Str) -> List<Int> {
+  path = tab.attribute(css(selector), "d") else panic("it isn't a path")
+  var found = List<Int>()
+  for word in path.words() {
+    (across, some(up)) = word[1..].cut(',') else continue
+    (x, y) =
+      (across.to_int() else panic("x isn't a number"), up.to_int() else panic("y isn't a number"))
+    if x > found.size and found.last() != y { panic("the line skips days on a slope") }
+    found.grow_by(x + 1 - found.size, y)
+  }
+
+  found
+}
+
 pub fn tonnes_in(text: Str) -> Int {
   text.replace(",", "").replace(" t", "").replace("−", "-").to_int()
     else panic("that isn't a weight")
@@ -52,16 +67,18 @@ pub fn point_across(tab: BrowserTab, selector: Str, fraction: F64) {
   tab.point_at(css(selector), box.width * fraction, box.height / 2.0)
 }
 
-// Walks through the season a day at a time, adding up every report that would have been in.
-pub fn closure(season: Season, known: Int, deadline: Int = 9999) -> Int? {
-  received = season.landings.filter(it => it.report.received <= known)
-  for today in season.terms.opens..=min(season.terms.ends, known) {
-    total = received.sum(it => {
-      is_due = today - it.fished >= deadline
-      weight(it, if is_due { max(today, it.report.received) } else { today })
-    })
+// Adds up every report that had been received by the date known, and would have been in by `today`.
+pub fn counted(season: Season, today: Int, known: Int, deadline: Int = 9999) -> Int {
+  season.landings.sum(it => {
+    is_due = today - it.fished >= deadline and it.report.received <= known
+    weight(it, if is_due { max(today, it.report.received) } else { today })
+  })
+}
 
-    if total >= season.terms.quota { return today }
+// Walks through the season a day at a time.
+pub fn closure(season: Season, known: Int, deadline: Int = 9999) -> Int? {
+  for today in season.terms.opens..=min(season.terms.ends, known) {
+    if counted(season, today, known, deadline: deadline) >= season.terms.quota { return today }
   }
 
   none
@@ -73,8 +90,7 @@ pub fn overshoot(season: Season, known: Int, deadline: Int = 9999) -> Int {
 }
 
 // For each wait up to the longest seen, the share of a fleet's reports that take no longer. Each
-// longer delay is compared only with quicker reports whose landings are old enough to have shown
-// it.
+// longer delay is compared only with quicker reports of landings old enough to have shown it.
 pub fn shares(history: [Season], year: Int, known: Int, fleet: Fleet) -> List<F64> {
   reports = history
     .filter(season => year - season.terms.year is 0..=2)

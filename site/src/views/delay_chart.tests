@@ -18,10 +18,18 @@ test "there's a dot for each report received, and the slow ones are counted" {
   }
 
   expect tab.attribute(css(".horizon"), "d") == "M225,0 l-120,120"
+  expect tab.attribute(css("path.unseen"), "d") == "M225,0 l-120,120 H364 V0 Z"
   slow = received.count(it => it.report.received > it.fished + 7)
   expect tab.has_text(
     css(".delays"),
     " {slow} of the {received.size} received so far took more than 7 days.",
+  )
+
+  tab.type("Reporting deadline", "30")
+  slower = received.count(it => it.report.received > it.fished + 30)
+  expect tab.has_text(
+    css(".delays"),
+    " {slower} of the {received.size} received so far took more than 30 days.",
   )
 }
 
