@@ -1,3 +1,4 @@
+import ../bookmark { last_history }
 import ./outcome { outcome }
 
 test "a seed always gives the same twenty seasons, and another seed gives others" {
@@ -31,4 +32,17 @@ test "an earlier archive has only the seasons that had opened" {
   expect archive.as_of(day_of(2009, 12, 31)).season(2010) is none
   expect archive.as_of(day_of(2010, 1, 1)).season(2010)?.known_on == day_of(2010, 1, 1)
   expect archive.as_of(last_day) == archive
+}
+
+type Linkable = Int where 1 <= it <= last_history
+
+// The delay chart stops at 120 days, and the strip stops estimating a season after a year.
+test "in any history, no report takes 120 days and nothing is fished after a closure" (
+  number: Linkable,
+) {
+  set_time_limit(120s)
+  for season in invent(number).seasons {
+    closed = closing_day(season, none) else season.terms.ends
+    expect season.landings.all(it => it.delay() < 120 and it.fished <= closed)
+  }
 }

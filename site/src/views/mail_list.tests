@@ -1,5 +1,5 @@
 import test_tabs { css, open_tab }
-import ../model { whole_season }
+import ../model { day, whole_season }
 import ../rules/calendar { date_of }
 
 with test_tabs
@@ -39,4 +39,25 @@ test "a letter that arrives in the next year says so" {
   expect tab.count(css(".next-year")) == 0
   tab.type("Date known", "2021-12-31")
   expect tab.texts(css(".next-year")).first() == "2021"
+}
+
+test "the list has the last twelve letters about fishing up to the date fished" {
+  (fished, known) = (each("2021-07-24", "2021-04-10"), "2021-08-14")
+  var sent = List<(Int, Int, Text)>()
+  for landing in whole_season(2021).landings.filter(it => it.fished <= day(fished)) {
+    var replaced = ""
+    for figure in ([landing.report] + landing.corrections).filter(it => it.received <= day(known)) {
+      sent.push(
+        (figure.received, landing.fished, "{landing.fleet.title}: {replaced}{figure.tonnes} t")
+      )
+      replaced = "{figure.tonnes} → "
+    }
+  }
+
+  // Of those that came on the same day, the latest fishing is first.
+  last = sent.sorted_by(it => (-it.0, -it.1))[..12].list()
+  tab = open_tab("/?fished={fished}&known={known}")
+  (senders, weights) = (tab.texts(css(".mail .sender")), tab.texts(css(".mail .weight")))
+  expect List.filled_by(senders.size, at => "{senders[at]}: {weights[at]}") == last.map(it => it.2)
+  expect tab.texts(css(".mail .received")) == last.map(it => short_date(it.0))
 }

@@ -18,9 +18,10 @@ test "a deadline's closure and overshoot come from the reports received by the d
   tab.type("Reporting deadline", "{deadline}")
   expect tab.texts(css(".proposal .headline"))
     == ["Closes {short_date(closed)} {day("2021-07-24") - closed} days sooner"]
-  expect tab.texts(css(".effect"))[0].starts_with(
-    "{spared.with_commas()} t stays in the sea, leaving an overshoot of {left.with_commas()} t"
-  )
+  share = (F64(left) / 180.0).to_fixed(0)
+  expect tab.texts(css(".effect")) == [
+    "{spared.with_commas()} t stays in the sea, leaving an overshoot of {left.with_commas()} t ({share}%).",
+  ]
   expect tab.count(css(".proposal .remark")) == (if date == "2021-08-14" { 1 } else { 0 })
 
   expect tab.texts(css(".would-close")) == ["Would close {short_date(closed)}"]

@@ -130,3 +130,24 @@ test "scrolling over the chart doesn't stop it playing, but a sideways drag take
   tab.finger_move(css("#catch-plot"), 0.0, 100.0)
   expect tab.is_visible("Play") and tab.value("Date known") == "2021-01-01"
 }
+
+test "a drag that's interrupted puts the date back" {
+  tab = open_blank_tab()
+  tab.add_touch_screen()
+  tab.resize(390, 640)
+  tab.visit("/")
+  tab.finger_down(css("#catch-plot"), 100.0, 100.0)
+  tab.finger_move(css("#catch-plot"), 0.0, 100.0)
+  expect tab.value("Date known") == "2021-01-01"
+  tab.cancel_touch()
+  expect tab.value("Date known") == "2021-08-14"
+}
+
+test "only the main button moves the date" {
+  tab = open_tab("/")
+  point_across(tab, "#catch-plot", 0.25)
+  tab.right_click(css("#catch-plot"))
+  expect tab.value("Date known") == "2021-08-14"
+  tab.click(css("#catch-plot"))
+  expect tab.value("Date known") != "2021-08-14"
+}

@@ -95,3 +95,29 @@ test "the table doesn't say that a replay never closes while reports are still o
   tab = open_tab("/?history={over_without_closing}&known=2023-12-31")
   expect tab.texts(css(".season-table tbody tr"))[0] == "2023 23,000 t Never 0 t Too soon 0 t"
 }
+
+test "the table follows the deadline, and sorts closures by how early in the year they came" {
+  (seasons, known) = (invent(1).seasons[..15].list(), day("2021-03-01"))
+  tab = open_tab("/?known=2021-03-01")
+  tab.type("Treaty deadline", "30")
+  (column, deadline, cell) = each(("Closed", 9999, 3), ("Would close", 30, 5))
+  tab.click(column)
+  closures = seasons
+    .map(
+      it => (it.terms.opens, closure(it, known, deadline: deadline) else panic("it never closes"))
+    )
+    .sorted_by(((opens, closed)) => (closed - opens, -opens))
+  expect tab.texts(css(".season-table tbody tr > :nth-child({cell})"))
+    == closures.map(it => short_date(it.1))
+}
+
+test "a bar is as long as the overshoot that remains" {
+  tab = open_tab("/")
+  remaining = tab.texts(css(".remaining")).map(it => F64(tonnes_in(it)))
+  bars = tab.bounding_boxes(css(".bar .track i"))
+  expect bars.size == 10
+  for at, bar in bars {
+    // Lengths are in whole percentages of the last bar's.
+    expect (bar.width / bars[9].width - remaining[at] / remaining[9]).abs() < 0.006
+  }
+}
