@@ -15,8 +15,8 @@ pub view Method() {
       <p>
         "Each fleet's delays are learned from this season and the two before it, allowing for slow "
         "reports that can't have arrived yet. What's missing for a day is the fleet's recent pace, "
-        "times the share of reports that take longer. It doesn't foresee corrections, and it runs "
-        "low early in the first season, before any slow report has been seen."
+        "times the share of reports that take longer. It doesn't foresee corrections. Early in the "
+        "first season it has few reports to learn from, and can be far too low or far too high."
       </p>
     </section>
     <section>
