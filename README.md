@@ -38,35 +38,66 @@ The brief left these open, and I decided them.
   out, and says so.
 - In a replay, every fleet meets the deadline with the same first figure, corrections keep their
   dates, and boats fish as they did until the earlier closure.
-- The estimate is of first reports, and doesn't foresee corrections. It has no error bars. In the
-  first season it has little to learn from, and it's zero for a fleet that hasn't been heard from.
+- A season whose tally never reaches the quota is over on 31 December, and counts in the treaty's
+  totals from then. Late reports can still take it over the quota.
+- The estimate is of first reports, and doesn't foresee corrections. It has no error bars, and each
+  fleet's is rounded before they're added. It's zero for a fleet that hasn't been heard from. Early
+  in the first season it has little to learn from, and can be far off either way: on 25 February
+  2006 in history 43, it's ten times too high.
 
-## What's proved
+## What checks each rule
 
-These hold for any landings, whenever the calculation returns. The claims are in site/src/rules.
+| Rule | Proved | Checked another way |
+|-|-|-|
+| 1. Only reports received by then | The archive for a date has exactly those | That the page uses nothing else is tested |
+| 2. A correction replaces | In the catch and in the tally | What's drawn is tested |
+| 3. Fleets add up | For the catch and the estimate, on every day | What's drawn is tested |
+
+### Proved
+
+These hold for any landings, whenever the calculation returns. The claims are in site/src/rules, and
+they stop there: no claim says what a view draws, or which values it passes to a rule.
 
 - The archive for a date has exactly the reports and corrections received by then, and nothing later.
 - A landing counts once, at the newest figure that had been received, in the catch and in the
   officials' tally.
 - On every day of a season, the fleets' reported catches add up to the overall catch, and their
-  estimates add up to the overall estimate.
-- The closing day is the first on which the tally reaches the quota, with or without a deadline. The
-  overshoot is what was caught by then beyond the quota.
-- What was counted by closing day, the late reports and the later corrections add up to the catch.
+  estimates add up to the overall estimate. Each fleet has its own catch, and the estimate that was
+  worked out for it.
+- A fleet's delays are learned from just its own reports in that season and the two before, each
+  with its true delay and its landing's true age. The arithmetic that follows is only tested.
+- Nothing is thought to be fished after the closure or the date known, or by a fleet that has never
+  been heard from.
+- The closing day is the first on which the tally reaches the quota, with or without a deadline, and
+  is never after the date known. The overshoot is what was caught by then beyond the quota.
+- The real closure is known from the day that it happens, and no later report moves it. A replayed
+  one can still move.
+- The catch splits exactly into what was counted by closing day, the first reports that came after
+  it, and the later corrections.
 - A stricter deadline never closes the fishery later, and never lets more be caught.
+- The treaty's totals add up exactly the seasons that had closed or had reached their last day.
+- The latest letters had all been received, are about fishing up to the date asked for, and come
+  newest first. That none is left out is only tested.
 
-## What's only tested
+### Checked by the compiler, or as it runs
 
-- **That the page is drawn from the archive for the date known.** site/src/desk.stet keeps the whole
-  history private and gives the views only that archive, from which delays and estimates are worked
-  out too. No claim covers that wiring.
-- **What the page shows.** Page tests read back its figures, tables and charts, and compare them with
-  a slow model, site/src/model.tests. They also cover dragging, touch, playing and damaged links.
-- **The estimate.** It's checked on cases worked out by hand. On the closing days of three invented
-  histories, leaving out their first seasons, its total is within 10% of what did come in later, and
-  its average miss is under 20%.
-- The split between late reports and corrections, the totals over many seasons, the list of latest
-  reports, and the invented history itself.
+- The whole history is private to site/src/desk.stet, and package.stet stops a view from inventing or
+  fetching one of its own.
+- On every call, the estimate checks that its archive is known on the same day as its season, and
+  panics if it isn't.
+
+### Only tested
+
+- **That the whole page keeps rule 1.** site/src/records.tests gives the page histories that agree up
+  to a date and then part, and compares all its words, shapes and positions. It tries four dates.
+- **What the page shows.** Page tests read back its figures, its tables and each day of the season's
+  chart, and compare them with a slow model, site/src/model.tests. They also cover seasons that never
+  close, dragging, touch, playing and damaged links.
+- **The estimate's size, and the usual delay.** They're compared with that model and with cases
+  worked out by hand. On the closing days of three invented histories, leaving out their first
+  seasons, the estimate's total is within 10% of what did come in later, and its average miss is
+  under 20%. Nothing bounds its error on other days.
+- The invented history itself.
 
 ## The code
 
@@ -74,6 +105,7 @@ These hold for any landings, whenever the calculation returns. The claims are in
 |-|-|
 | rules/ | Landings, seasons, closures and the estimate, with no vars or views |
 | desk.stet, bookmark.stet | The page's state, and its address |
+| records.stet | Where the whole history comes from, and how a test puts its own in that place |
 | views/ | Each part of the page, with its styles and tests |
 
 It uses Stet's look, icons and data tables. It leaves out extra/zoomable, which magnifies a picture,
