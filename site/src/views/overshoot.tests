@@ -79,3 +79,11 @@ test "late reports can take a season over its quota though it never closed" {
   expect tab.texts(css(".account dd")).sum(it => tonnes_in(it)) == overshoot(season, known)
   expect tab.is_disabled("Go to closing day") and tab.count(css(".closure")) == 0
 }
+
+test "a fleet's first batch of reports doesn't make it look as if the quota had gone by February" {
+  (season, known) = (whole_season(2006, history: 43), day("2006-02-25"))
+  expect 3 * reported(season, known, day("2026-12-31")) < season.terms.quota
+
+  tab = open_tab("/?history=43&fished=2006-12-31&known=2006-02-25")
+  expect tab.has_text(css(".overshoot .remark"), "it's within the quota.")
+}
