@@ -1,6 +1,6 @@
 import ../model
 import ./invent { invent }
-import ./samples { Few, Known, Sample, history_of, landed, season_of }
+import ./samples { Few, Known, Linkable, Sample, history_of, landed, season_of }
 import ./season { Terms }
 
 // A fleet lands 10 t on each of the first 80 days, and reports each landing 20 days later.
@@ -59,6 +59,23 @@ test "on closing days, the estimate is near what did come in later" {
 
   expect 90 * late < 100 * estimated < 110 * late
   expect 100 * error < 20 * late
+}
+
+// The first season has no other to learn from, so this is where the estimate is least sure.
+test "on every day of a first season, the estimate misses by less than a fifth of the quota" (
+  number: Linkable,
+) {
+  set_time_limit(120s)
+  history = invent(number)
+  season = history.seasons[0]
+  for today in season.terms.opens..=season.terms.ends {
+    known = history.as_of(today)
+    guess = Fleet.all.sum(
+      fleet => running_unreported(known, known.seasons[0], fleet)[today - season.terms.opens]
+    )
+    still_out = season.landings.filter(it => it.fished <= today < it.report.received)
+    expect 5 * (guess - still_out.sum(it => it.report.tonnes)).abs() < season.terms.quota
+  }
 }
 
 test "the estimate for a day doesn't change with what arrives after it" {

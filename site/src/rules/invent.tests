@@ -1,5 +1,5 @@
-import ../bookmark { last_history }
 import ./outcome { outcome }
+import ./samples { Linkable }
 
 test "a seed always gives the same twenty seasons, and another seed gives others" {
   expect invent(1).seasons.map(season => season.terms.year) == List.filled_by(20, i => 2006 + i)
@@ -33,8 +33,6 @@ test "an earlier archive has only the seasons that had opened" {
   expect archive.as_of(day_of(2010, 1, 1)).season(2010)?.known_on == day_of(2010, 1, 1)
   expect archive.as_of(last_day) == archive
 }
-
-type Linkable = Int where 1 <= it <= last_history
 
 // The delay chart stops at 120 days, and the strip stops estimating a season after a year.
 test "in any history, no report takes 120 days and nothing is fished after a closure" (

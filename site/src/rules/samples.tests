@@ -1,5 +1,6 @@
 // Seasons for the tests of the rules: one that's small enough to work out by hand, and any number
 // that are generated.
+import ../bookmark { last_history }
 import ./archive { Archive }
 import ./fleet { Fleet }
 import ./landing { Figure, Landing }
@@ -56,3 +57,6 @@ pub fn history_of(samples: [List<Sample>; 4]) -> Archive {
 
 // Any day from that history's opening until well after its end.
 pub type Known = Int where 100 <= it <= 220
+
+// The number of any invented history that a link can name.
+pub type Linkable = Int where 1 <= it <= last_history
