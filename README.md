@@ -41,9 +41,9 @@ The brief left these open, and I decided them.
 - A season whose tally never reaches the quota is over on 31 December, and counts in the treaty's
   totals from then. Late reports can still take it over the quota.
 - The estimate is of first reports, and doesn't foresee corrections. It has no error bars, and each
-  fleet's is rounded before they're added. It's zero for a fleet that hasn't been heard from. Early
-  in the first season it has little to learn from, and can be far off either way: on 25 February
-  2006 in history 43, it's ten times too high.
+  fleet's is rounded before they're added. It's zero for a fleet that hasn't been heard from, so it
+  runs low in the first weeks of 2006. Until a fleet has 15 days' worth of reports in that season,
+  the rest of those days are filled in at an even share of the quota.
 
 ## What checks each rule
 
@@ -96,7 +96,8 @@ they stop there: no claim says what a view draws, or which values it passes to a
 - **The estimate's size, and the usual delay.** They're compared with that model and with cases
   worked out by hand. On the closing days of three invented histories, leaving out their first
   seasons, the estimate's total is within 10% of what did come in later, and its average miss is
-  under 20%. Nothing bounds its error on other days.
+  under 20%. On every day of the first season, in histories drawn at random, it misses by less than
+  a fifth of the quota. Nothing bounds its error on other days.
 - The invented history itself.
 
 ## The code

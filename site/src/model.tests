@@ -126,7 +126,11 @@ fn pace(season: Season, known: Int, fleet: Fleet, arrived: [F64], before: F64?) 
     days += worth * (arrived.get(known - fished) else 1.0)
   }
 
-  if days == 0.0 { 0.0 } else { tonnes / days }
+  if before is not none or days >= 15.0 { return tonnes / days }
+
+  // The rest of 15 days are filled in at a fifth of the quota, spread over the season.
+  length = season.terms.ends + 1 - season.terms.opens
+  tonnes / 15.0 + (1.0 - days / 15.0) * F64(season.terms.quota) / 5.0 / F64(length)
 }
 
 // What a fleet is thought to have fished by one date and not reported by another, before rounding.

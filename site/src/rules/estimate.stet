@@ -76,5 +76,10 @@ fn pace(season: Season, fleet: Fleet, delays: Delays, precedent: F64?) -> F64 {
     days = days * fading + delays.share_within(season.known_on - season.terms.opens - at)
   }
 
-  if days > 0.0 { tonnes / days } else { 0.0 }
+  // With no season before it, a fleet's first few reports can look like a day's worth, and would be
+  // scaled up to a whole season's. So it's taken to fish an even share of the quota, for as many
+  // days as it has less evidence than a precedent would give.
+  assumed_days = if precedent is none { max(days_of_precedent - days, 0.0) } else { 0.0 }
+  even_pace = F64(season.terms.quota) / F64(Fleet.all.size * season.terms.days())
+  (tonnes + assumed_days * even_pace) / (days + assumed_days)
 }

@@ -29,6 +29,12 @@ test "nothing is thought to be fished after the closure, and the estimate then r
   expect estimate_on(99)[99] == 0
 }
 
+test "a first season's pace is made up to 15 days with an even share of the quota" {
+  // Only the first day is in, and it has faded to 0.82 days at 10 t. The other 14.18 days are at
+  // 1.2 t, which is a fifth of the quota over 100 days. That's 1.68 t a day, and 20 days are out.
+  expect estimate_on(20)[99] == 34
+}
+
 test "a fleet that has never been heard from isn't guessed at" { expect estimate_on(19)[99] == 0 }
 
 test "an estimate is never negative, and never falls" (samples: List<Sample>, wait: Few) {
