@@ -121,3 +121,15 @@ test "a bar is as long as the overshoot that remains" {
     expect (bar.width / bars[9].width - remaining[at] / remaining[9]).abs() < 0.006
   }
 }
+
+test "the comparison says so when a season that it counts still has reports out" {
+  (season, closed) = (whole_season(2006), day("2006-08-10"))
+  saved = [closed, day("2007-12-31")].map(
+    known => overshoot(season, known) - overshoot(season, known, deadline: 7)
+  )
+  expect saved == [50, 2458]
+
+  tab = open_tab("/?known=2006-08-10")
+  expect tab.texts(css(".treaty .headline b")) == ["50 t less"]
+  expect tab.has_text(css(".treaty"), "Reports are still out for 2006.")
+}
