@@ -2,8 +2,9 @@ import test_tabs { css, open_tab }
 import ../model {
   closure, day, over_without_closing, overshoot, tonnes_in, under_without_closing, whole_season,
 }
-import ../rules/calendar { short_date }
+import ../rules/calendar { date_of, short_date }
 import ../rules/invent { invent }
+import ../rules/samples { Linkable }
 
 with test_tabs
 
@@ -132,4 +133,34 @@ test "the comparison says so when a season that it counts still has reports out"
   tab = open_tab("/?known=2006-08-10")
   expect tab.texts(css(".treaty .headline b")) == ["50 t less"]
   expect tab.has_text(css(".treaty"), "Reports are still out for 2006.")
+}
+
+type Year = Int where 2006 <= it <= 2025
+type Wait = Int where 0 <= it <= 150
+type Proposed = Int where 0 <= it <= 90
+
+test "wherever a replay is shown, it's marked if later reports will move it, and not once all are in" (
+  history: Linkable,
+  year: Year,
+  wait: Wait,
+  deadline: Proposed,
+) {
+  set_time_limit(120s)
+  (season, hindsight) = (whole_season(year, history: history), day("2026-12-31"))
+  known = (closure(season, hindsight) else season.terms.ends) + wait
+  will_move =
+    closure(season, known, deadline: deadline) != closure(season, hindsight, deadline: deadline)
+
+  tab = open_tab(
+    "/?history={history}&fished={year}-12-31&known={date_of(known)}&deadline={deadline}"
+  )
+  marks = [
+    tab.has_text(css(".proposal"), "Reports are still out") or tab.is_visible("Too soon to say"),
+    tab.has_text(css(".treaty"), "Reports are still out for {year}."),
+  ]
+  if will_move { expect marks == [true, true] }
+
+  // No invented report takes this long.
+  if wait >= 120 { expect marks == [false, false] }
+  expect marks[0] == marks[1]
 }
