@@ -35,7 +35,7 @@ The brief left these open, and I decided them.
   reaches the quota, and stays closed even if a correction takes the tally back down.
 - Rule 1 covers the overshoot and the replay too, so there's no overlay of how things turned out.
   For hindsight, move the date known forward. Until then, a replay lacks the reports that are still
-  out, and says so.
+  out. The season's panel and the treaty's both say so, for as long as the estimate is above zero.
 - In a replay, every fleet meets the deadline with the same first figure, corrections keep their
   dates, and boats fish as they did until the earlier closure.
 - A season whose tally never reaches the quota is over on 31 December, and counts in the treaty's

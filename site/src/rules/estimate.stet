@@ -64,6 +64,15 @@ pub fn running_unreported(archive: Archive, season: Season, fleet: Fleet) -> Lis
   running
 }
 
+// No report takes a year, and estimating every old season would halve the frame rate.
+pub fn may_be_incomplete(season: Season) -> Bool { season.known_on - season.terms.ends < 365 }
+
+// Whether any of a season's first reports are thought to be still on their way.
+pub fn has_reports_out(archive: Archive, season: Season) -> Bool {
+  may_be_incomplete(season)
+    and Fleet.all.any(fleet => running_unreported(archive, season, fleet).any(total => total > 0))
+}
+
 // The tonnes that a fleet has lately been landing in a day. A day whose reports are only half in
 // counts as half a day, so that silence about last week isn't mistaken for a poor catch.
 fn pace(season: Season, fleet: Fleet, delays: Delays, precedent: F64?) -> F64 {

@@ -3,7 +3,7 @@ import fields
 import extra/data_table
 import ../desk
 import ../rules/calendar { short_date }
-import ../rules/curves { curves }
+import ../rules/estimate { has_reports_out }
 import ../rules/outcome { outcome }
 import ../rules/season { Season }
 import ../rules/treaty { has_stopped }
@@ -33,12 +33,8 @@ fn line_for(season: Season, deadline: Int) -> Line {
     overshoot: actual.overshoot,
     would_close: replay.closed.map(day => day - opens),
     would_overshoot: replay.overshoot,
-    may_yet_close: replay.closed is none and has_reports_out(season),
+    may_yet_close: replay.closed is none and has_reports_out(desk.archive, season),
   }
-}
-
-fn has_reports_out(season: Season) -> Bool {
-  curves(desk.archive, season).overall.unreported[season.terms.days() - 1] > 0
 }
 
 fn Line.date(self, closed: Int?) -> Text {

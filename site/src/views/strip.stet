@@ -2,6 +2,7 @@
 import ../desk
 import ../rules/calendar { day_of }
 import ../rules/curves { curves }
+import ../rules/estimate { may_be_incomplete }
 import ../rules/fleet { Fleet }
 import ../rules/invent { first_day, first_year, last_day, last_year }
 import ../rules/outcome { outcome }
@@ -57,11 +58,8 @@ view Thumbnail(season: Season) {
   live reported = add_up(Fleet.all.map(fleet => season.running_catch(fleet)), @shown)
   live overshoot = outcome(season, none).overshoot
 
-  // No report takes a year, and estimating every old season would halve the frame rate.
-  live may_be_incomplete = season.known_on - season.terms.ends < 365
-
   <span class="thumbnail">
-    if @may_be_incomplete {
+    if may_be_incomplete(season) {
       overall = curves(desk.archive, season).overall
       <Layer class="hatched" right={@right} top={@top}>
         <path class="estimate" d={area(List.filled_by(@shown, day => overall.likely(day)))}/>

@@ -1,4 +1,5 @@
 .sides { display: grid; grid-template-columns: minmax(0, 2fr) minmax(0, 3fr); gap: 1.25rem 2.5rem; margin-top: 0.75rem }
+.unsettled { color: var(--estimate-text) }
 .headline b { color: var(--deadline) }
 
 .bars { margin-top: 0.5rem }

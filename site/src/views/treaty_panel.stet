@@ -1,7 +1,8 @@
 // The delegates' question: what each deadline saves, and what it asks of the fleets.
 import ../desk
 import ../rules/calendar { full_date }
-import ../rules/treaty { Bargain, bargain }
+import ../rules/estimate { has_reports_out }
+import ../rules/treaty { Bargain, bargain, has_stopped }
 import ./proposal { DeadlineSlider }
 import ./season_table { SeasonTable }
 import ./words { days, percent, tonnes }
@@ -10,6 +11,9 @@ const usual_proposals: List<Int> = [0, 3, 7, 14, 21, 30, 45, 60, 90]
 
 pub view TreatyPanel() {
   live actual = bargain(desk.archive, none)
+  live unsettled = desk.archive.seasons
+    .filter(it => has_stopped(it) and has_reports_out(desk.archive, it))
+    .map(it => "{it.terms.year}")
 
   <section class="panel treaty">
     <hgroup>
@@ -18,6 +22,12 @@ pub view TreatyPanel() {
         "{@actual.seasons.with_noun("season", "seasons")} had ended by {full_date(desk.known)}. "
         "Each is replayed from the reports received by then."
       </p>
+      if not @unsettled.is_empty() {
+        <p class="unsettled">
+          "Reports are still out for {@unsettled.join(" and ")}. They may add to the overshoot, and "
+          "to what a deadline saves."
+        </p>
+      }
     </hgroup>
     if @actual.seasons == 0 {
       <p class="remark">"Move the date known past the first closure to compare deadlines."</p>
