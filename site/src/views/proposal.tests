@@ -76,3 +76,10 @@ test "a deadline can close a season that really stayed open" {
   expect tab.texts(css(".proposal .headline"))
     == ["Closes {short_date(closed)} instead of staying open"]
 }
+
+test "a season that's shown over its quota isn't also said not to have reached it" {
+  known = each("2024-02-20", "2024-12-31")
+  tab = open_tab("/?history={over_without_closing}&fished=2023-12-31&known={known}&deadline=90")
+  expect tab.has_text(css(".overshoot .headline"), "over the quota")
+  expect tab.has_text(css(".effect"), "the quota by 31 Dec")
+}

@@ -164,3 +164,9 @@ test "wherever a replay is shown, it's marked if later reports will move it, and
   if wait >= 120 { expect marks == [false, false] }
   expect marks[0] == marks[1]
 }
+
+test "same-day reports aren't said to leave an overshoot beside a bar that shows none" {
+  tab = open_tab("/?history=5&known=2006-08-20")
+  expect tab.texts(css(".remaining"))[0] == "0 t"
+  expect tab.has_text(css(".treaty"), "Even same-day reports can leave some overshoot")
+}
