@@ -83,3 +83,19 @@ test "a season that's shown over its quota isn't also said not to have reached i
   expect tab.has_text(css(".overshoot .headline"), "over the quota")
   expect tab.has_text(css(".effect"), "the quota by 31 Dec")
 }
+
+test "a replay that doesn't close names the last day that it judged, and is under the quota by then" {
+  set_time_limit(120s)
+  (history, year) = each((over_without_closing, 2023), (under_without_closing, 2009))
+  season = whole_season(year, history: history)
+  tab = open_tab("/?history={history}&fished={year}-12-31&known={year}-12-31")
+  for deadline in [0, 30, 90] {
+    tab.type("Reporting deadline", "{deadline}")
+    for known in season.terms.ends - 40..season.terms.ends + 160 by 20 {
+      tab.type("Date known slider", "{known}")
+      judged = min(known, season.terms.ends)
+      expect tab.has_text(css(".effect"), "the quota by {short_date(judged)}")
+        == (closure(season, known, deadline: deadline) is none)
+    }
+  }
+}
