@@ -38,7 +38,7 @@ The brief left these open, and I decided them.
   out. The season's panel and the treaty's both say so, for as long as the estimate is above zero.
 - In a replay, every fleet meets the deadline with the same first figure, corrections keep their
   dates, and boats fish as they did until the earlier closure.
-- A season whose tally never reaches the quota is over on 31 December, and counts in the treaty's
+- A season whose tally hasn't reached the quota by 31 December is over, and counts in the treaty's
   totals from then. Late reports can still take it over the quota.
 - The estimate is of first reports, and doesn't foresee corrections. It has no error bars, and each
   fleet's is rounded before they're added. It's zero for a fleet that hasn't been heard from, so it

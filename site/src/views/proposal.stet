@@ -26,6 +26,9 @@ pub view Proposal(season: Season, is_provisional: Bool) {
   live actual = outcome(season, none)
   live replay = outcome(season, desk.deadline)
 
+  // Reports that come after the season's end can still take it over the quota, but can't close it.
+  live judged = min(season.known_on, season.terms.ends)
+
   <section class="proposal">
     <h3>"With a deadline"</h3>
     <DeadlineSlider label="Reporting deadline"/>
@@ -41,11 +44,15 @@ pub view Proposal(season: Season, is_provisional: Bool) {
     } else if is_provisional or not has_stopped(season) {
       <p class="headline"><b>"Too soon to say"</b></p>
       <p class="effect">
-        "The reports received so far don't reach the quota, even if they're moved up to the deadline."
+        "The reports received so far don't reach the quota by {short_date(@judged)}, even if "
+        "they're moved up to the deadline."
       </p>
     } else {
       <p class="headline"><b>"No closure"</b></p>
-      <p class="effect">"The tally would never have reached the quota."</p>
+      <p class="effect">
+        "The tally wouldn't have reached the quota by {short_date(@judged)}, so the catch would be "
+        "the same."
+      </p>
     }
   </section>
 }

@@ -74,8 +74,8 @@ view Bars(actual: Bargain) {
     <div class="bar"><Bar name="None" found={actual} most={actual.overshoot}/></div>
   </div>
   <p class="remark">
-    "Even same-day reports leave some overshoot, since a deadline does nothing about the last day's "
-    "fishing or about figures that are corrected upward later."
+    "Even same-day reports can leave some overshoot, since a deadline does nothing about the last "
+    "day's fishing or about figures that are corrected upward later."
   </p>
 }
 
