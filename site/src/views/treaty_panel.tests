@@ -170,3 +170,10 @@ test "same-day reports aren't said to leave an overshoot beside a bar that shows
   expect tab.texts(css(".remaining"))[0] == "0 t"
   expect tab.has_text(css(".treaty"), "Even same-day reports can leave some overshoot")
 }
+
+test "a leap year's closure sorts by its date" {
+  tab = open_tab("/?history=202&known=2026-12-31")
+  tab.click("Closed")
+  expect tab.texts(css(".season-table tbody tr > :nth-child(3)"))[..6]
+    == ["16 Jul", "22 Jul", "22 Jul", "22 Jul", "22 Jul", "23 Jul"]
+}
