@@ -2,9 +2,12 @@ import test_tabs { css, open_tab }
 import ../model {
   closure, day, over_without_closing, overshoot, tonnes_in, under_without_closing, whole_season,
 }
-import ../rules/calendar { date_of, short_date }
+import ../records { Entry, Logbook, NoSubstitute, Records }
+import ../rules/calendar { date_of, day_of, short_date }
 import ../rules/invent { invent }
+import ../rules/landing { Figure }
 import ../rules/samples { Linkable }
+import ../rules/season { Terms }
 
 with test_tabs
 
@@ -176,4 +179,33 @@ test "a leap year's closure sorts by its date" {
   tab.click("Closed")
   expect tab.texts(css(".season-table tbody tr > :nth-child(3)"))[..6]
     == ["16 Jul", "22 Jul", "22 Jul", "22 Jul", "22 Jul", "23 Jul"]
+}
+
+// Each season from 2006 has one landing, which is over the quota. It's fished within a few days of
+// 29 February, and reported within a few more, so that dates often tie or are a day apart.
+type Nearby = Int where 0 <= it <= 4
+
+fn closing_around_leap_day(seasons: [(Nearby, Nearby); 7]) -> List<Logbook> {
+  List.filled_by(seasons.size, at => {
+    (year, (late, delay)) = (2006 + at, seasons[at])
+    fished = day_of(year, 2, 27) + late
+    report = Figure { received: fished + delay, tonnes: 2000 }
+    Logbook {
+      terms: Terms { year, opens: day_of(year, 1, 1), ends: day_of(year, 12, 31), quota: 1000 },
+      entries: [Entry { fleet: :skerry, fished, report }],
+    }
+  })
+}
+
+test "a column of dates is sorted as it reads" (seasons: [(Nearby, Nearby); 7])
+    with Records = NoSubstitute {} {
+  Records.substitute.answer_next(closing_around_leap_day(seasons))
+  calendar = List.filled_by(366, at => short_date(day("2000-01-01") + at))
+  tab = open_tab("/?deadline=1")
+  for (column, cell) in [("Closed", 3), ("Would close", 5)] {
+    tab.click(column)
+    dates = tab.texts(css(".season-table tbody tr > :nth-child({cell})"))
+    expect dates.size == 7
+    expect dates == dates.sorted_by(date => calendar.find(date) else panic("that isn't a date"))
+  }
 }
