@@ -13,6 +13,9 @@ pub fn date_of(day: Day) -> time.Date { time.Date.from_day_number(day) }
 
 pub fn year_of(day: Day) -> Int { date_of(day).year }
 
+// The same day and month in one leap year, so that dates from different years can be compared.
+pub fn time_of_year(day: Day) -> Day { day_of(2000, date_of(day).month, date_of(day).day) }
+
 pub fn month_name(day: Day) -> Text { time.month_names[date_of(day).month - 1].first_bytes(3) }
 
 // Gives a date such as "9 Aug".

@@ -2,21 +2,20 @@
 import fields
 import extra/data_table
 import ../desk
-import ../rules/calendar { short_date }
+import ../rules/calendar { Day, short_date, time_of_year }
 import ../rules/estimate { has_reports_out }
 import ../rules/outcome { outcome }
 import ../rules/season { Season }
 import ../rules/treaty { has_stopped }
 import ./words { tonnes }
 
-// A closure is counted in days from the opening, so that seasons sort by how early they closed.
+// A closure is a time of year, so that seasons sort by how early they closed.
 data Line {
   year: Int,
-  opens: Int,
   quota: Int,
-  closed: Int?,
+  closed: Day?,
   overshoot: Int,
-  would_close: Int?,
+  would_close: Day?,
   would_overshoot: Int,
   may_yet_close: Bool,
 }
@@ -24,22 +23,19 @@ data Line {
 Line is fields.Fields
 
 fn line_for(season: Season, deadline: Int) -> Line {
-  (actual, replay, opens) = (outcome(season, none), outcome(season, deadline), season.terms.opens)
+  (actual, replay) = (outcome(season, none), outcome(season, deadline))
   Line {
     year: season.terms.year,
-    opens,
     quota: season.terms.quota,
-    closed: actual.closed.map(day => day - opens),
+    closed: actual.closed.map(day => time_of_year(day)),
     overshoot: actual.overshoot,
-    would_close: replay.closed.map(day => day - opens),
+    would_close: replay.closed.map(day => time_of_year(day)),
     would_overshoot: replay.overshoot,
     may_yet_close: replay.closed is none and has_reports_out(desk.archive, season),
   }
 }
 
-fn Line.date(self, closed: Int?) -> Text {
-  closed.map(days => short_date(@opens + days)) else "Never"
-}
+fn closure_text(closed: Day?) -> Text { closed.map(day => short_date(day)) else "Never" }
 
 fn show_season(year: Int) {
   desk.zoom_into(year)
@@ -70,10 +66,10 @@ pub view SeasonTable() {
           "{line.year}"
         </button>
         "quota" => "{tonnes(line.quota)}"
-        "closed" => "{line.date(line.closed)}"
+        "closed" => "{closure_text(line.closed)}"
         "overshoot" => <span class="actual">{tonnes(line.overshoot)}</span>
         "would_close" => <span class="proposed">
-          if line.may_yet_close { "Too soon" } else { {line.date(line.would_close)} }
+          if line.may_yet_close { "Too soon" } else { {closure_text(line.would_close)} }
         </span>
         else => <span class="proposed">{tonnes(line.would_overshoot)}</span>
       }

@@ -107,12 +107,10 @@ test "the table follows the deadline, and sorts closures by how early in the yea
   (column, deadline, cell) = each(("Closed", 9999, 3), ("Would close", 30, 5))
   tab.click(column)
   closures = seasons
-    .map(
-      it => (it.terms.opens, closure(it, known, deadline: deadline) else panic("it never closes"))
-    )
-    .sorted_by(((opens, closed)) => (closed - opens, -opens))
+    .map(it => closure(it, known, deadline: deadline) else panic("it never closes"))
+    .sorted_by(closed => (date_of(closed).month, date_of(closed).day))
   expect tab.texts(css(".season-table tbody tr > :nth-child({cell})"))
-    == closures.map(it => short_date(it.1))
+    == closures.map(it => short_date(it))
 }
 
 test "a bar is as long as the overshoot that remains" {
