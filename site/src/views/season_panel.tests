@@ -151,3 +151,11 @@ test "only the main button moves the date" {
   tab.click(css("#catch-plot"))
   expect tab.value("Date known") != "2021-08-14"
 }
+
+test "tapping the handle of a date known that's past the chart leaves that date alone" {
+  tab = open_blank_tab()
+  tab.add_touch_screen()
+  tab.visit("/?fished=2009-06-01")
+  tab.tap(css(".known .handle"))
+  expect tab.value("Date known") == "2021-08-14"
+}
