@@ -159,3 +159,37 @@ test "tapping the handle of a date known that's past the chart leaves that date 
   tab.tap(css(".known .handle"))
   expect tab.value("Date known") == "2021-08-14"
 }
+
+test "a handle that's pressed and let go without being dragged changes no date" {
+  (handle, known) = (each(".known", ".fished"), each("2009-08-14", "2021-08-14"))
+  tab = open_blank_tab()
+  tab.add_touch_screen()
+  tab.visit("/?fished=2009-06-01&known={known}")
+  target = css("{handle} .handle")
+
+  // A finger rolls by several days' width as it taps, and a mouse by less than one.
+  for slip in [0.0, 5.0, -5.0] {
+    tab.finger_down(target, 20.0, 10.0)
+    tab.finger_move(target, 20.0 + slip, 12.0)
+    tab.finger_up()
+    expect (tab.value("Date known"), tab.value("Date fished")) == (known, "2009-06-01")
+  }
+
+  tab.point_at(target, 20.0, 10.0)
+  tab.pointer_down()
+  tab.point_at(target, 20.0, 12.0)
+  tab.pointer_up()
+  expect (tab.value("Date known"), tab.value("Date fished")) == (known, "2009-06-01")
+
+  // It can still be dragged from there.
+  tab.pointer_down()
+  tab.point_at(target, -40.0, 12.0)
+  tab.pointer_up()
+  (name, start) = if handle == ".known" {
+    ("Date known", min(day(known), day("2009-12-31")))
+  } else {
+    ("Date fished", day("2009-06-01"))
+  }
+
+  expect start - 40 < day(tab.value(name)) < start - 10
+}
