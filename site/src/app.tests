@@ -90,3 +90,14 @@ test "nothing that's pressed or typed at random breaks it" {
   tab.run_random_steps(40)
   expect tab.is_visible("Catch as It Was Known")
 }
+
+test "Shift+Tab doesn't leave the deadline's slider hidden under the cursors" {
+  tab = open_tab("/")
+  tab.focus("Show 2006")
+  for _ in 0..40 {
+    if not tab.is_focused("Treaty deadline") { tab.press("shift+tab") }
+  }
+
+  expect tab.is_focused("Treaty deadline")
+  expect not tab.bounding_box("Treaty deadline").overlaps(tab.bounding_box(css(".cursors")))
+}

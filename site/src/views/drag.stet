@@ -6,7 +6,14 @@ import ./plot { value_at }
 const finger_slack = 8.0
 
 // `start` is where the date stood before, and `offset` is how far that was from the pointer.
-data Grip { pointer: Int, x: F64, start: Day, offset: Int, is_handle: Bool, has_moved: Bool = false }
+data Grip {
+  pointer: Int,
+  x: F64,
+  start: Day,
+  offset: Int,
+  is_handle: Bool,
+  has_moved: Bool = false,
+}
 
 // Pressing the box itself jumps there, while pressing a handle inside it picks the handle up.
 pub view DragArea(first: Day, last: Day, day: Day, on.move: Day, children: view(), ...div) {
