@@ -101,3 +101,27 @@ test "Shift+Tab doesn't leave the deadline's slider hidden under the cursors" {
   expect tab.is_focused("Treaty deadline")
   expect not tab.bounding_box("Treaty deadline").overlaps(tab.bounding_box(css(".cursors")))
 }
+
+test "every control below the cursors is in sight when the keyboard reaches it" {
+  set_time_limit(120s)
+  (width, height) = each((1280, 800), (900, 500))
+  tab = open_tab("/?known=2009-12-31&fished=2009-12-31")
+  tab.resize(width, height)
+  tab.focus("Date fished slider")
+  for (key, last) in [("tab", "Show 2006"), ("shift+tab", "Go to closing day")] {
+    for _ in 0..60 {
+      if tab.is_focused(last) { break }
+      tab.press(key)
+      (control, bar) = (tab.bounding_box(css(":focus")), tab.bounding_box(css(".cursors")))
+      expect bar.y + bar.height <= control.y < F64(height)
+    }
+
+    expect tab.is_focused(last)
+  }
+
+  // The bar itself is always in sight, so using it mustn't scroll away from what's being watched.
+  tab.focus("Show 2006")
+  watched = tab.bounding_box(css(".treaty"))
+  tab.press_in("Date fished slider", "left")
+  expect tab.bounding_box(css(".treaty")) == watched
+}
