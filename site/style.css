@@ -48,6 +48,9 @@ hgroup p { color: var(--muted-foreground) }
 
 .panel { margin-top: 1rem; padding: 1.1rem 1.25rem; border: 1px solid var(--rule); border-radius: 10px; background: var(--sheet) }
 
+/* The cursors stick to the top of the window, so whatever gets the focus is scrolled clear of them. */
+.panel * { scroll-margin-top: 6rem }
+
 .headline { margin-block: 0.15rem; font-size: 0.9rem }
 .headline b { margin-right: 0.2rem; font-size: 1.65rem; font-weight: 600; letter-spacing: -0.01em }
 .remark { margin-top: 0.35rem; color: var(--muted-foreground); font-size: 0.85rem }
