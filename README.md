@@ -77,7 +77,8 @@ they stop there: no claim says what a view draws, or which values it passes to a
 - A stricter deadline never closes the fishery later, and never lets more be caught.
 - The treaty's totals add up exactly the seasons that had closed or had reached their last day.
 - The latest letters had all been received, are about fishing up to the date asked for, and come
-  newest first. That none is left out is only tested.
+  newest first. Each was really sent, the list is as full as it can be, and none that's left out is
+  newer than one that's shown.
 
 ### Checked by the compiler, or as it runs
 

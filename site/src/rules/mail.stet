@@ -16,6 +16,18 @@ pub fn latest_letters(season: Season, through: Day, count: Size) -> List<Letter>
 
   claim every at in 1..result.size { result[at - 1].figure.received >= result[at].figure.received }
 
+  // The list is as full as it can be, with letters that were really sent, and none that's left out
+  // is newer than one that's in it.
+  spec sent = season.landings.filter(it => it.fished <= through).flat_map(it => letters(it))
+  claim result.size == min(count, sent.size)
+  claim every letter in result {
+    result.count(it => it == letter) <= sent.count(it => it == letter)
+  }
+
+  claim every letter in sent {
+    result.has(letter) or result.all(it => letter.figure.received <= it.figure.received)
+  }
+
   var found = season.landings.filter(it => it.fished <= through).flat_map(it => letters(it))
   found.sort_by(letter => (-letter.figure.received, -letter.fished))
   found.truncate(count)
