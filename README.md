@@ -90,7 +90,7 @@ they stop there: no claim says what a view draws, or which values it passes to a
 ### Only tested
 
 - **That the whole page keeps rule 1.** site/src/records.tests gives the page histories that agree up
-  to a date and then part, and compares all its words, shapes and positions. It tries four dates.
+  to a date and then part, and compares all its words, shapes and positions. It tries six dates.
 - **What the page shows.** Page tests read back its figures, its tables and each day of the season's
   chart, and compare them with a slow model, site/src/model.tests. They also cover seasons that never
   close, dragging, touch, playing and damaged links.

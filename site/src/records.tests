@@ -98,6 +98,11 @@ test "nothing that arrives later changes the eve of a season" {
   expect_no_hindsight("2007-12-31", "2008-06-01")
 }
 
+test "nothing that arrives later changes the eve of a closure, or the day itself" {
+  set_time_limit(120s)
+  expect_no_hindsight(each("2006-08-09", "2006-08-10"), "2006-12-31")
+}
+
 test "the same flood does change the page on the day that it arrives" {
   set_time_limit(120s)
   (known, fished) = ("2006-06-01", "2006-06-01")
