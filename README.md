@@ -12,6 +12,19 @@ this one has been tried only in Chromium.
     stet prove          # proves the claims
     stet release        # writes the site to site/dist
 
+## Open questions
+
+The brief doesn't settle these.
+
+- **Should the estimate foresee corrections?** It doesn't, and they tend to go up. So on a closing
+  day it leaves out about 2% of the quota, where the whole overshoot averages 18%. It could learn
+  each fleet's usual correction from earlier seasons.
+- **Should it guess at a fleet that hasn't been heard from?** It counts nothing for one, so in early
+  2006 it can be low by a sixth of the quota. A guess would need delays that no report had shown.
+- **Should the treaty's totals wait for a season's reports?** They count it from its closing day,
+  with a warning, so for some months they understate what a deadline saves. Waiting would leave the
+  latest season out for about that long.
+
 ## Using it
 
 - **Date known** says which reports officials had. Slide it, type it, drag across the season's
@@ -93,7 +106,8 @@ they stop there: no claim says what a view draws, or which values it passes to a
   to a date and then part, and compares all its words, shapes and positions. It tries six dates.
 - **What the page shows.** Page tests read back its figures, its tables and each day of the season's
   chart, and compare them with a slow model, site/src/model.tests. They also cover seasons that never
-  close, dragging, touch, playing and damaged links.
+  close, dragging, touch, playing, damaged links, sorting by date and keeping the focus in sight.
+- **That a replay is marked while later reports can still move it.**
 - **The estimate's size, and the usual delay.** They're compared with that model and with cases
   worked out by hand. On the closing days of three invented histories, leaving out their first
   seasons, the estimate's total is within 10% of what did come in later, and its average miss is

@@ -16,8 +16,8 @@ pub view Method() {
         "Each fleet's delays are learned from this season and the two before it, allowing for slow "
         "reports that can't have arrived yet. What's missing for a day is the fleet's recent pace, "
         "times the share of reports that take longer. It doesn't foresee corrections. Early in the "
-        "first season it has few reports to learn from, so it leans on an even share of the quota "
-        "for each fleet, and has nothing for a fleet that hasn't been heard from."
+        "first season it has few reports to learn from, and can be well off. It then leans on an "
+        "even share of the quota for each fleet, and has nothing for one that hasn't been heard from."
       </p>
     </section>
     <section>
