@@ -25,11 +25,24 @@ pub fn latest_letters(season: Season, through: Day, count: Size) -> List<Letter>
   }
 
   claim every letter in sent {
-    result.has(letter) or result.all(it => letter.figure.received <= it.figure.received)
+    result.count(it => it == letter) == sent.count(it => it == letter)
+      or result.all(it => letter.figure.received <= it.figure.received)
   }
 
   var found = season.landings.filter(it => it.fished <= through).flat_map(it => letters(it))
   found.sort_by(letter => (-letter.figure.received, -letter.fished))
+
+  spec kept = min(count, found.size)
+  prove found == found[..kept] + found[kept..]
+  prove every letter in sent {
+    sent.count(it => it == letter)
+      == found[..kept].count(it => it == letter) + found[kept..].count(it => it == letter)
+  }
+
+  prove every letter in found[kept..] {
+    found[..kept].all(it => letter.figure.received <= it.figure.received)
+  }
+
   found.truncate(count)
   found
 }
