@@ -12,19 +12,6 @@ this one has been tried only in Chromium.
     stet prove          # proves the claims
     stet release        # writes the site to site/dist
 
-## Open questions
-
-The brief doesn't settle these.
-
-- **Should the estimate foresee corrections?** It doesn't, and they tend to go up. So on a closing
-  day it leaves out about 2% of the quota, where the whole overshoot averages 18%. It could learn
-  each fleet's usual correction from earlier seasons.
-- **Should it guess at a fleet that hasn't been heard from?** It counts nothing for one, so in early
-  2006 it can be low by a sixth of the quota. A guess would need delays that no report had shown.
-- **Should the treaty's totals wait for a season's reports?** They count it from its closing day,
-  with a warning, so for some months they understate what a deadline saves. Waiting would leave the
-  latest season out for about that long.
-
 ## Using it
 
 - **Date known** says which reports officials had. Slide it, type it, drag across the season's
@@ -41,6 +28,30 @@ The brief doesn't settle these.
 2. A correction replaces its earlier figure, and is never added on top.
 3. Fleet totals add up exactly to the overall catch. Weights are whole tonnes, so none is rounded
    for display.
+4. Tightening any fleet's deadline, or ending its exemption, with the rest unchanged, never closes a
+   season later or lets more be caught.
+5. What the fleets give up adds up exactly to the catch that stays in the sea.
+6. The draft and its rival both keep rule 1.
+
+The owner has settled these.
+
+- The estimate doesn't foresee corrections.
+- The treaty counts a season from its closing day. While its reports are still out, a warning covers
+  the totals, each fleet's figures and the comparison with the rival.
+- A fleet that hasn't been heard from isn't guessed at, and adds nothing to the totals. Its estimate
+  and its "Together" read "Unknown".
+- A draft has a general deadline. Each fleet follows it, has its own of 0 to 90 days, or is exempt
+  and reports as it really did. Those exceptions stay when the general deadline, a date or the
+  history changes. Every replay follows the draft, and "None" is what really happened.
+- Over the seasons that the treaty counts, each fleet has four figures. **Unseen at closure** is its
+  catch, less what the tally held for it on the real closing day, or on 31 December if there was
+  none. **Reports hurried** are its first reports that missed its deadline. It **gives up** what it
+  caught after the draft would have closed the fishery. **If exempt** is how much more overshoot
+  would remain if it were exempt, with the rest of the draft unchanged, and has no total.
+- The rival is a copy of a draft, which editing leaves alone. A difference is draft less rival.
+- A link has parts such as `meridian=14`, `skerry=exempt`, `rival=7` and `rival-meridian=30`. A fleet
+  whose part is missing or unreadable follows the general deadline, and a number out of range
+  becomes the nearest in range. Without a readable `rival` there's no rival.
 
 The brief left these open, and I decided them.
 
@@ -49,14 +60,14 @@ The brief left these open, and I decided them.
 - Rule 1 covers the overshoot and the replay too, so there's no overlay of how things turned out.
   For hindsight, move the date known forward. Until then, a replay lacks the reports that are still
   out. The season's panel and the treaty's both say so, for as long as the estimate is above zero.
-- In a replay, every fleet meets the deadline with the same first figure, corrections keep their
-  dates, and boats fish as they did until the earlier closure.
+- In a replay, every fleet that has a deadline meets it with the same first figure, corrections keep
+  their dates, and boats fish as they did until the earlier closure.
+- A fleet's own deadline is an exception even while it equals the general one.
 - A season whose tally hasn't reached the quota by 31 December is over, and counts in the treaty's
   totals from then. Late reports can still take it over the quota.
-- The estimate is of first reports, and doesn't foresee corrections. It has no error bars, and each
-  fleet's is rounded before they're added. It's zero for a fleet that hasn't been heard from, so it
-  runs low in the first weeks of 2006. Until a fleet has 15 days' worth of reports in that season,
-  the rest of those days are filled in at an even share of the quota.
+- The estimate has no error bars, and each fleet's is rounded before they're added. It runs low in
+  the first weeks of 2006, while some fleets haven't been heard from. Until a fleet has 15 days'
+  worth of reports in that season, the rest of those days are filled in at an even share of the quota.
 
 ## What checks each rule
 
