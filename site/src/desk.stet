@@ -1,10 +1,10 @@
-// The page's state: two cursors, a proposed deadline, and what was known where the cursors stand.
+// The page's state: two cursors, a draft of the treaty, and what was known where the cursors stand.
 import router
 import ./bookmark { Bookmark, last_history, longest_deadline }
 import ./records { whole_history }
 import ./rules/calendar { Day, day_of, year_of }
+import ./rules/draft { Draft }
 import ./rules/invent { first_day, last_day, last_fishing_day }
-import ./rules/tally { Deadline }
 
 const days_played_a_second = 24.0
 
@@ -13,7 +13,7 @@ fn linked() -> Bookmark { bookmark.read(name => router.query(name)) }
 pub var history_number = linked().history
 pub var known: Day = linked().known
 pub var fished: Day = linked().fished
-pub var deadline: Deadline = linked().deadline
+pub var draft: Draft = linked().draft
 pub var is_playing = false
 
 // The whole history is private to this file. The views get only `archive`, which is how they're
@@ -37,7 +37,9 @@ pub fn set_fished(day: Day) {
   @fished = wanted
 }
 
-pub fn set_deadline(days: Int) { @deadline = days.clamp(0, longest_deadline) }
+pub fn set_deadline(days: Int) {
+  @draft = @draft.with_general(days.clamp(0, longest_deadline))
+}
 
 pub fn invent_another() { @history_number = @history_number % last_history + 1 }
 
@@ -73,9 +75,9 @@ task play {
 
 // The address waits for the cursors to rest, since browsers limit how often it may change.
 task keep_address {
-  restart on @history_number, @known, @fished, @deadline
+  restart on @history_number, @known, @fished, @draft
 
   await sleep(250ms)
-  shown = Bookmark { history: @history_number, known: @known, fished: @fished, deadline: @deadline }
+  shown = Bookmark { history: @history_number, known: @known, fished: @fished, draft: @draft }
   if shown != linked() { router.replace(shown.address()) }
 }

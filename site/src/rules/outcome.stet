@@ -1,17 +1,18 @@
-// How a season turned out against its quota, or would have under a reporting deadline.
+// How a season turned out against its quota, or would have under a draft of the treaty.
 import ./calendar { Day }
+import ./draft { Draft }
 import ./season { Season, caught }
-import ./tally { Deadline, closes_on, closing_day, on_the_books }
+import ./tally { closes_on, closing_day, on_the_books }
 
 pub data Outcome { closed: Day?, tonnes: Int, overshoot: Int }
 
-// Under a deadline, the boats fish just as they did until the earlier closure, and then stop.
-pub fn outcome(season: Season, deadline: Deadline?) -> Outcome {
-  claim closes_on(season, deadline, result.closed)
+// Under a draft, the boats fish just as they did until the earlier closure, and then stop.
+pub fn outcome(season: Season, draft: Draft?) -> Outcome {
+  claim closes_on(season, draft, result.closed)
   claim result.tonnes == caught(season.landings, result.closed else season.terms.ends)
   claim result.overshoot == max(result.tonnes - season.terms.quota, 0)
 
-  closed = closing_day(season, deadline)
+  closed = closing_day(season, draft)
   tonnes = season.catch_through(closed else season.terms.ends)
   Outcome { closed, tonnes, overshoot: max(tonnes - season.terms.quota, 0) }
 }

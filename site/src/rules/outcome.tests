@@ -1,4 +1,4 @@
-import ./samples { small_season }
+import ./samples { small_season, within }
 
 test "the overshoot grows as late reports arrive" {
   expect outcome(small_season().as_of(109), none)
@@ -8,7 +8,7 @@ test "the overshoot grows as late reports arrive" {
 }
 
 test "under a deadline, what was fished after the earlier closure stays in the sea" {
-  expect outcome(small_season(), 2) == Outcome { closed: 105, tonnes: 130, overshoot: 30 }
+  expect outcome(small_season(), within(2)) == Outcome { closed: 105, tonnes: 130, overshoot: 30 }
 }
 
 test "a catch is split into what was seen in time, late reports and corrections" {

@@ -2,6 +2,7 @@
 // that are generated.
 import ../bookmark { last_history }
 import ./archive { Archive }
+import ./draft { Draft }
 import ./fleet { Fleet }
 import ./landing { Figure, Landing }
 import ./season { Season, Terms }
@@ -46,6 +47,26 @@ pub fn season_of(samples: [Sample], year: Int = 1970) -> Season {
   }
 
   season
+}
+
+// A draft with no exceptions.
+pub fn within(days: Int) -> Draft { Draft { general: days } }
+
+// A draft whose deadlines are short enough to matter to those seasons.
+pub type ShortClause = general | own(Few) | exempt
+pub data ShortDraft { general: Few, clauses: [ShortClause; 5] }
+
+pub fn ShortDraft.draft(self) -> Draft {
+  var draft = within(@general)
+  for at, fleet in Fleet.all {
+    match @clauses[at] {
+      :general => {}
+      :own(days) => draft = draft.with_clause(fleet, :own(days))
+      :exempt => draft = draft.with_clause(fleet, :exempt)
+    }
+  }
+
+  draft
 }
 
 // Four seasons in a row, from 1970 to 1973, which is one more than delays are learned from.

@@ -1,60 +1,65 @@
 // The officials' tally: the total that was on their books on each day. It's what closes a fishery.
 import ./calendar { Day }
+import ./draft { Draft }
+import ./fleet { Fleet }
 import ./landing { Landing, figures_stop_at }
 import ./running { Changes }
 import ./season { Season, Terms, caught }
 
-// The most days that a first report may take. Where it's optional, none means as things happened.
-pub type Deadline = Int where it >= 0
-
 // A deadline brings a slow report forward. It changes neither its figure nor its corrections.
-fn arrival(landing: Landing, deadline: Deadline?) -> Day {
-  if deadline is some(days) and days < landing.delay() { return landing.fished + days }
+fn arrival(landing: Landing, draft: Draft?) -> Day {
+  if draft?.deadline(landing.fleet) is some(days) and days < landing.delay() {
+    return landing.fished + days
+  }
+
   landing.report.received
 }
 
 // This says the same as `arrival` in a treaty's words, and is what the claims are measured by.
-pub spec fn booked(landing: Landing, day: Day, deadline: Deadline?) -> Int {
+pub spec fn booked(landing: Landing, day: Day, draft: Draft?) -> Int {
   if landing.report.received <= day { return landing.tonnes_on(day) }
-  if deadline is some(days) and landing.fished + days <= day { landing.report.tonnes } else { 0 }
+  if draft?.deadline(landing.fleet) is some(days) and landing.fished + days <= day {
+    landing.report.tonnes
+  } else {
+    0
+  }
 }
 
-pub spec fn on_the_books(landings: [Landing], day: Day, deadline: Deadline?) -> Int {
-  landings.sum(landing => booked(landing, day, deadline))
+pub spec fn on_the_books(landings: [Landing], day: Day, draft: Draft?) -> Int {
+  landings.sum(landing => booked(landing, day, draft))
 }
 
 // The total on the books at the end of each day of the season.
-pub fn tally(season: Season, deadline: Deadline?) -> List<Int> {
+pub fn tally(season: Season, draft: Draft?) -> List<Int> {
   claim result.size == season.terms.days()
   claim every day, total in result {
-    total == on_the_books(season.landings, season.terms.opens + day, deadline)
+    total == on_the_books(season.landings, season.terms.opens + day, draft)
   }
 
   opens = season.terms.opens
   var changes = Changes(season.terms.days())
   for at, landing in season.landings {
     invariant every day in 0..season.terms.days() {
-      changes.total_by(day) == on_the_books(season.landings[..at], opens + day, deadline)
+      changes.total_by(day) == on_the_books(season.landings[..at], opens + day, draft)
     }
 
-    enter(edit changes, season.terms, landing, deadline)
+    enter(edit changes, season.terms, landing, draft)
   }
 
   changes.totals()
 }
 
 // Enters a landing's report, and then each correction as the difference that it makes.
-fn enter(edit changes: Changes, terms: Terms, landing: Landing, deadline: Deadline?) {
+fn enter(edit changes: Changes, terms: Terms, landing: Landing, draft: Draft?) {
   require terms.opens <= landing.fished and changes.amounts.size == terms.days()
 
   claim changes.amounts.size == old changes.amounts.size
   claim every day in 0..changes.amounts.size {
-    changes.total_by(day)
-      == old changes.total_by(day) + booked(landing, terms.opens + day, deadline)
+    changes.total_by(day) == old changes.total_by(day) + booked(landing, terms.opens + day, draft)
   }
 
   opens = terms.opens
-  changes.add(arrival(landing, deadline) - opens, landing.report.tonnes)
+  changes.add(arrival(landing, draft) - opens, landing.report.tonnes)
   var standing = landing.report
   for at, correction in landing.corrections {
     invariant standing == (if at == 0 { landing.report } else { landing.corrections[at - 1] })
@@ -65,7 +70,7 @@ fn enter(edit changes: Changes, terms: Terms, landing: Landing, deadline: Deadli
         == (if standing.received <= opens + day {
           standing.tonnes
         } else {
-          booked(landing, opens + day, deadline)
+          booked(landing, opens + day, draft)
         })
     }
 
@@ -76,35 +81,44 @@ fn enter(edit changes: Changes, terms: Terms, landing: Landing, deadline: Deadli
 
 // The fishery closes at the end of the first day on which the tally reaches the quota. It stays
 // closed, even if a correction then takes the tally back below it.
-pub spec fn closes_on(season: Season, deadline: Deadline?, closed: Day?) -> Bool {
+pub spec fn closes_on(season: Season, draft: Draft?, closed: Day?) -> Bool {
   terms = season.terms
   was_under = every day in terms.opens..(closed else terms.ends + 1) {
-    on_the_books(season.landings, day, deadline) < terms.quota
+    on_the_books(season.landings, day, draft) < terms.quota
   }
 
   last = closed else return was_under
   was_under
     and terms.opens <= last <= terms.ends
-    and on_the_books(season.landings, last, deadline) >= terms.quota
+    and on_the_books(season.landings, last, draft) >= terms.quota
 }
 
-pub fn closing_day(season: Season, deadline: Deadline?) -> Day? {
-  claim closes_on(season, deadline, result)
+pub fn closing_day(season: Season, draft: Draft?) -> Day? {
+  claim closes_on(season, draft, result)
   claim if result is some(closed) { closed <= season.known_on }
 
-  season.terms.opens + try tally(season, deadline).find_where(total => total >= season.terms.quota)
+  season.terms.opens + try tally(season, draft).find_where(total => total >= season.terms.quota)
 }
 
-// A stricter deadline never closes the fishery later than a looser one, or than none at all, and so
-// it never lets more be caught.
+// Every fleet that has a deadline in `loose` has one in `strict` that's no longer.
+pub spec fn is_as_strict(strict: Draft, loose: Draft?) -> Bool {
+  every fleet: Fleet {
+    if loose?.deadline(fleet) is some(longer) {
+      strict.deadline(fleet) is some(days) and days <= longer
+    }
+  }
+}
+
+// A stricter draft never closes the fishery later than a looser one, or than none at all, and so it
+// never lets more be caught.
 pub proof fn stricter_is_never_worse(
   season: Season,
-  strict: Deadline,
+  strict: Draft,
   strict_closure: Day?,
-  loose: Deadline?,
+  loose: Draft?,
   loose_closure: Day?,
 ) {
-  require strict <= (loose else strict)
+  require is_as_strict(strict, loose)
   require closes_on(season, strict, strict_closure) and closes_on(season, loose, loose_closure)
 
   claim if loose_closure is some(later) { strict_closure is some(sooner) and sooner <= later }
@@ -112,7 +126,7 @@ pub proof fn stricter_is_never_worse(
     <= caught(season.landings, loose_closure else season.terms.ends)
 
   if loose_closure is some(closed) {
-    // On that day, each landing has at least as much on the books under the stricter deadline.
+    // On that day, each landing has at least as much on the books under the stricter draft.
     sum_le(season.landings, it => booked(it, closed, loose), it => booked(it, closed, strict))
   }
 }

@@ -1,14 +1,15 @@
-import ./samples { Few, Sample, landed, season_of, small_season }
+import ./draft { Clause }
+import ./samples { Few, Sample, ShortDraft, landed, season_of, small_season, within }
 import ./season { Terms }
 
 test "the tally follows the day of each report, and not the day of fishing" {
   expect tally(small_season(), none)[..13] == [0, 30, 30, 30, 30, 30, 70, 90, 85, 85, 110, 110, 106]
-  expect tally(small_season(), 2)[..7] == [0, 30, 30, 80, 80, 120, 120]
+  expect tally(small_season(), within(2))[..7] == [0, 30, 30, 80, 80, 120, 120]
 }
 
 test "a deadline closes the fishery sooner, once it's short enough to matter" {
   expect closing_day(small_season(), none) == 110
-  closures = [0, 2, 5, 6, 8, 9, 60].map(days => closing_day(small_season(), days) else 0)
+  closures = [0, 2, 5, 6, 8, 9, 60].map(days => closing_day(small_season(), within(days)) else 0)
   expect closures == [103, 105, 106, 107, 109, 110, 110]
 }
 
@@ -31,10 +32,37 @@ test "each day's tally is the whole catch as it was known that day" (samples: Li
   }
 }
 
-test "later reports never move a replayed closure back" (samples: List<Sample>, a: Few, days: Few) {
+test "later reports never move a replayed closure back" (
+  samples: List<Sample>,
+  a: Few,
+  terms: ShortDraft,
+) {
   season = season_of(samples)
-  if closing_day(season.as_of(105 + a), days) is some(early) {
+  if closing_day(season.as_of(105 + a), terms.draft()) is some(early) {
     expect early <= 105 + a
-    expect (closing_day(season, days) else 999) <= early
+    expect (closing_day(season, terms.draft()) else 999) <= early
   }
+}
+
+test "each fleet's reports are brought forward to its own deadline, or not at all" {
+  stricter = within(60).with_clause(:meridian, :own(1))
+  expect tally(small_season(), stricter)[..7] == [0, 30, 80, 80, 80, 80, 120]
+  looser = within(0).with_clause(:meridian, :own(4))
+  expect tally(small_season(), looser)[..7] == [30, 30, 30, 70, 70, 120, 120]
+  expect closing_day(small_season(), within(0).with_clause(:meridian, :exempt)) == 109
+}
+
+test "tightening one fleet's deadline, or ending its exemption, never closes a season later" (
+  samples: List<Sample>,
+  terms: ShortDraft,
+  fleet: Fleet,
+  days: Few,
+  slack: Few,
+  wait: Few,
+) {
+  season = season_of(samples).as_of(110 + 2 * wait)
+  closures = [Clause.own(days), :own(days + slack), :exempt].map(
+    clause => closing_day(season, terms.draft().with_clause(fleet, clause)) else 999
+  )
+  expect closures == closures.sorted()
 }

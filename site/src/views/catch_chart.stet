@@ -97,15 +97,15 @@ view Closure(season: Season, top: Int) {
   }
 }
 
-// The tally under the deadline, up to the closure that it would have brought, and then the level at
+// The tally under the draft, up to the closure that it would have brought, and then the level at
 // which the catch would have stopped.
 view Replay(season: Season, top: Int) {
   live terms = season.terms
-  live replay = outcome(season, desk.deadline)
+  live replay = outcome(season, desk.draft)
   live last = min(@replay.closed else @terms.ends, season.known_on) - @terms.opens
 
   <Layer right={@terms.days() - 1} top={top}>
-    <path class="tally replay" d={line(tally(season, desk.deadline)[..@last + 1])}/>
+    <path class="tally replay" d={line(tally(season, desk.draft)[..@last + 1])}/>
     if @replay.closed is not none {
       <path class="level" d="M{@last},{@replay.tonnes} H{season.days_so_far() - 1}"/>
     }

@@ -15,9 +15,8 @@ pub view DelayChart(season: Season) {
   live terms = season.terms
   live right = @terms.days() - 1
   live today = season.known_on - @terms.opens
-  live slow = season.landings.count(landing => landing.delay() > desk.deadline)
-  live summary =
-    "{@slow} of the {season.landings.size} received so far took more than {days(desk.deadline)}."
+  live slow = season.landings.count(landing => landing.delay() > desk.draft.general)
+  live summary = "{@slow} of the {season.landings.size} received so far took more than {days(desk.draft.general)}."
 
   <section class="panel delays">
     <hgroup>
@@ -44,7 +43,7 @@ pub view DelayChart(season: Season) {
             <path class="dots fleet-{fleet.name}" d={dots(season, fleet)}/>
           }
         </Layer>
-        <div class="deadline" style.bottom="{percent_along(desk.deadline, 0, top)}%"></div>
+        <div class="deadline" style.bottom="{percent_along(desk.draft.general, 0, top)}%"></div>
         <div
           class="cursor fished"
           style.left="{percent_along(desk.fished, @terms.opens, @terms.ends)}%"

@@ -9,14 +9,14 @@ import ./words { days, percent, tonnes }
 
 pub view DeadlineSlider(label: Str) {
   <label class="deadline-slider">
-    <span>"Report within " <b>{days(desk.deadline)}</b></span>
+    <span>"Report within " <b>{days(desk.draft.general)}</b></span>
     <input
       type="range"
       aria-label={label}
-      aria-valuetext={days(desk.deadline)}
+      aria-valuetext={days(desk.draft.general)}
       min={0}
       max={longest_deadline}
-      value={desk.deadline}
+      value={desk.draft.general}
       on.input={desk.set_deadline(value)}
     />
   </label>
@@ -24,7 +24,7 @@ pub view DeadlineSlider(label: Str) {
 
 pub view Proposal(season: Season, is_provisional: Bool) {
   live actual = outcome(season, none)
-  live replay = outcome(season, desk.deadline)
+  live replay = outcome(season, desk.draft)
 
   // Reports that come after the season's end can still take it over the quota, but can't close it.
   live judged = min(season.known_on, season.terms.ends)

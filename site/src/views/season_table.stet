@@ -1,8 +1,9 @@
-// Every season that has ended, as it turned out and as it would have under the deadline.
+// Every season that has ended, as it turned out and as it would have under the draft.
 import fields
 import extra/data_table
 import ../desk
 import ../rules/calendar { Day, short_date, time_of_year }
+import ../rules/draft { Draft }
 import ../rules/estimate { has_reports_out }
 import ../rules/outcome { outcome }
 import ../rules/season { Season }
@@ -22,8 +23,8 @@ data Line {
 
 Line is fields.Fields
 
-fn line_for(season: Season, deadline: Int) -> Line {
-  (actual, replay) = (outcome(season, none), outcome(season, deadline))
+fn line_for(season: Season, draft: Draft) -> Line {
+  (actual, replay) = (outcome(season, none), outcome(season, draft))
   Line {
     year: season.terms.year,
     quota: season.terms.quota,
@@ -44,7 +45,7 @@ fn show_season(year: Int) {
 
 pub view SeasonTable() {
   live lines =
-    desk.archive.seasons.filter(it => has_stopped(it)).map(it => line_for(it, desk.deadline))
+    desk.archive.seasons.filter(it => has_stopped(it)).map(it => line_for(it, desk.draft))
   live columns = [
     data_table.column("year", "Season"),
     data_table.column("quota", "Quota"),

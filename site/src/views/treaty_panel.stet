@@ -44,7 +44,7 @@ pub view TreatyPanel() {
 }
 
 view Summary(actual: Bargain) {
-  live proposed = bargain(desk.archive, desk.deadline)
+  live proposed = bargain(desk.archive, desk.draft)
   live spared = actual.overshoot - @proposed.overshoot
 
   <DeadlineSlider label="Treaty deadline"/>
@@ -62,10 +62,10 @@ view Bars(actual: Bargain) {
       <span>"Reports hurried"</span>
     </div>
     for deadline in usual_proposals {
-      found = bargain(desk.archive, deadline)
+      found = bargain(desk.archive, desk.draft.with_general(deadline))
       <button
         class="bar plain"
-        aria-pressed={deadline == desk.deadline}
+        aria-pressed={deadline == desk.draft.general}
         on.click={desk.set_deadline(deadline)}
       >
         <Bar name={days(deadline)} found={found} most={actual.overshoot}/>

@@ -1,0 +1,45 @@
+// A draft of the treaty: how soon each fleet would have to report.
+import ./fleet { Fleet }
+
+// The most days that a first report may take.
+pub type Deadline = Int where it >= 0
+
+// What a draft says of one fleet. Anything but `general` is an exception.
+pub type Clause = general | own(Deadline) | exempt
+
+// Where a draft is optional, none means as things happened. `clauses` is in the order of
+// `Fleet.all`.
+pub data Draft { general: Deadline, clauses: [Clause; Fleet.all.size] = [:general; Fleet.all.size] }
+
+pub fn Draft.clause(self, fleet: Fleet) -> Clause { @clauses[Int(fleet)] }
+
+// Returns none for a fleet that's exempt.
+pub fn Draft.deadline(self, fleet: Fleet) -> Deadline? {
+  match @clause(fleet) {
+    :general => @general
+    :own(days) => days
+    :exempt => none
+  }
+}
+
+pub fn Draft.with_clause(self, fleet: Fleet, clause: Clause) -> Draft {
+  claim result.clause(fleet) == clause and result.general == @general
+  claim every other: Fleet { other == fleet or result.clause(other) == @clause(other) }
+
+  var changed = self
+  changed.clauses[Int(fleet)] = clause
+  changed
+}
+
+pub fn Draft.with_general(self, days: Deadline) -> Draft {
+  claim result.general == days
+  claim every fleet: Fleet { result.clause(fleet) == @clause(fleet) }
+
+  // It moves the deadline of just the fleets that follow it.
+  claim every fleet: Fleet {
+    result.deadline(fleet)
+      == (if @clause(fleet) is :general { some(days) } else { @deadline(fleet) })
+  }
+
+  Draft { ..self, general: days }
+}
