@@ -1,7 +1,9 @@
 // Everything that the page's address holds, so that a link shows the same view to someone else.
 import time
+import web
 import ./rules/calendar { Day, date_of, day_of }
-import ./rules/draft { Draft }
+import ./rules/draft { Clause, Draft }
+import ./rules/fleet { Fleet }
 import ./rules/invent { first_day, last_day, last_fishing_day }
 
 pub const longest_deadline = 90
@@ -19,18 +21,61 @@ pub data Bookmark {
 // nearest value that isn't.
 pub fn read(part: fn(Str) -> Text?) -> Bookmark {
   usual = Bookmark {}
+  general = (part("deadline")?.to_int() else usual.draft.general).clamp(0, longest_deadline)
   Bookmark {
     history: (part("history")?.to_int() else usual.history).clamp(1, last_history),
     known: (read_day(part("known")) else usual.known).clamp(first_day, last_day),
     fished: (read_day(part("fished")) else usual.fished).clamp(first_day, last_fishing_day),
-    draft: Draft {
-      general: (part("deadline")?.to_int() else usual.draft.general).clamp(0, longest_deadline),
-    },
+    draft: read_draft(general, part),
   }
 }
 
 fn read_day(text: Text?) -> Day? { time.Date.parse(try text)?.day_number() }
 
+fn read_draft(general: Int, part: fn(Str) -> Text?) -> Draft {
+  var draft = Draft { general }
+  for fleet in Fleet.all {
+    draft = draft.with_clause(fleet, read_clause(part(fleet.name) else ""))
+  }
+
+  draft
+}
+
+// A fleet follows the general deadline unless the text is "exempt" or a number.
+pub fn read_clause(text: Str) -> Clause {
+  if text == "exempt" { return :exempt }
+  if read_days(text) is some(days) { :own(days) } else { :general }
+}
+
+// A number that's too long for an Int is out of range like any other, and not unreadable.
+fn read_days(text: Str) -> Int? {
+  days = text.parse_int() catch e {
+    if e is :malformed { return none }
+    if text.starts_with("-") { 0 } else { longest_deadline }
+  }
+
+  days.clamp(0, longest_deadline)
+}
+
+// Returns none for a fleet that follows the general deadline, since it needs no part.
+pub fn clause_part(clause: Clause) -> Text? {
+  match clause {
+    :general => none
+    :own(days) => "{days}"
+    :exempt => "exempt"
+  }
+}
+
 pub fn Bookmark.address(self) -> Href {
-  "?history={@history}&known={date_of(@known)}&fished={date_of(@fished)}&deadline={@draft.general}"
+  start: Href = "?history={@history}&known={date_of(@known)}&fished={date_of(@fished)}"
+  with_draft(start, @draft)
+}
+
+fn with_draft(start: Href, draft: Draft) -> Href {
+  var address = web.with_query_param(start, "deadline", "{draft.general}")
+  for fleet in Fleet.all {
+    address = web.with_query_param(address, fleet.name, clause_part(draft.clause(fleet)))
+  }
+
+  address
 }

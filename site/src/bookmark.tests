@@ -1,4 +1,5 @@
 import test_tabs { BrowserTab, css, open_tab, wait }
+import ./rules/samples { ShortDraft }
 
 with test_tabs
 
@@ -43,4 +44,40 @@ test "the last history is followed by the first" {
   tab = open_tab("/?history=9999")
   tab.click("Invent another history")
   expect tab.is_visible("Invented history no. 1")
+}
+
+fn read_address(address: Str) -> Bookmark {
+  parts = address[1..].split('&').list().map(part => part.cut('='))
+  read(name => parts.first_where(it => it.0 == name)?.1.map(it => Text(it)))
+}
+
+test read_clause {
+  "14"                    => :own(14)
+  "0"                     => :own(0)
+  "90"                    => :own(90)
+  "91"                    => :own(90)
+  "-3"                    => :own(0)
+  "99999999999999999999"  => :own(90)
+  "-99999999999999999999" => :own(0)
+  "exempt"                => :exempt
+  "soon"                  => :general
+  "1.5"                   => :general
+  ""                      => :general
+  "99999999999999999999x" => :general
+}
+
+test "any draft is read back from its address" (terms: ShortDraft) {
+  bookmark = Bookmark { draft: terms.draft() }
+  expect read_address(bookmark.address()) == bookmark
+}
+
+test "exceptions outlast the general deadline, the dates and the history" {
+  tab = open_tab("/?meridian=500&tessaly=-3&calder=soon&skerry=exempt")
+  tab.type("Reporting deadline", "21")
+  tab.type("Date known", "2013-01-01")
+  tab.click("Zoom into 2012")
+  tab.click("Invent another history")
+  wait(1s)
+  expect tab.address()
+    == "/?history=2&known=2013-01-01&fished=2012-12-31&deadline=21&skerry=exempt&tessaly=0&meridian=90"
 }

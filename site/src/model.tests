@@ -18,6 +18,9 @@ pub fn whole_season(year: Int, history: Int = 1) -> Season { invent(history).sea
 pub const over_without_closing = 202
 pub const under_without_closing = 4141
 
+// Where most of the cases of drafts begin. The 20 seasons really overshot by 75,551 t.
+pub const in_hindsight = "/?history=1&known=2026-12-31&fished=2021-07-24"
+
 pub fn weight(landing: Landing, known: Int) -> Int {
   var tonnes = 0
   for figure in [landing.report] + landing.corrections {
@@ -67,25 +70,42 @@ pub fn point_across(tab: BrowserTab, selector: Str, fraction: F64) {
   tab.point_at(css(selector), box.width * fraction, box.height / 2.0)
 }
 
+// The fleets that have a deadline of their own. One that's exempt has longer than any report takes.
+pub type Exceptions = List<(Fleet, Int)>
+pub const exempt = 9999
+
+pub fn allowed(fleet: Fleet, deadline: Int, except: Exceptions) -> Int {
+  except.last_where(it => it.0 == fleet)?.1 else deadline
+}
+
 // Adds up every report that had been received by the date known, and would have been in by `today`.
-pub fn counted(season: Season, today: Int, known: Int, deadline: Int = 9999) -> Int {
+pub fn counted(
+  season: Season,
+  today: Int,
+  known: Int,
+  deadline: Int = 9999,
+  except: Exceptions = [],
+) -> Int {
   season.landings.sum(it => {
-    is_due = today - it.fished >= deadline and it.report.received <= known
+    is_due =
+      today - it.fished >= allowed(it.fleet, deadline, except) and it.report.received <= known
     weight(it, if is_due { max(today, it.report.received) } else { today })
   })
 }
 
 // Walks through the season a day at a time.
-pub fn closure(season: Season, known: Int, deadline: Int = 9999) -> Int? {
+pub fn closure(season: Season, known: Int, deadline: Int = 9999, except: Exceptions = []) -> Int? {
   for today in season.terms.opens..=min(season.terms.ends, known) {
-    if counted(season, today, known, deadline: deadline) >= season.terms.quota { return today }
+    if counted(season, today, known, deadline: deadline, except: except) >= season.terms.quota {
+      return today
+    }
   }
 
   none
 }
 
-pub fn overshoot(season: Season, known: Int, deadline: Int = 9999) -> Int {
-  last_day = closure(season, known, deadline: deadline) else season.terms.ends
+pub fn overshoot(season: Season, known: Int, deadline: Int = 9999, except: Exceptions = []) -> Int {
+  last_day = closure(season, known, deadline: deadline, except: except) else season.terms.ends
   max(reported(season, last_day, known) - season.terms.quota, 0)
 }
 

@@ -1,5 +1,7 @@
 import test_tabs { css, open_tab }
-import ../model { closure, counted, day, heights, is_across, reported, tonnes_in, whole_season }
+import ../model {
+  closure, counted, day, exempt, heights, is_across, reported, tonnes_in, whole_season,
+}
 import ../records { Entry, Logbook, NoSubstitute, Records }
 import ../rules/landing { Figure }
 
@@ -88,4 +90,14 @@ test "the axes and the handles are labeled with what they mark" {
 
   tab.type("Date known", "2022-03-01")
   expect tab.texts(css(".handle"))[0] == "Known 1 Mar 2022 →"
+}
+
+test "the replayed tally and its closure follow each fleet's own deadline" {
+  (season, known) = (whole_season(2021), day("2021-08-14"))
+  except: List<(Fleet, Int)> = [(:meridian, 14), (:norvik, exempt)]
+  closed = closure(season, known, deadline: 30, except: except) else panic("it never closes")
+  tab = open_tab("/?deadline=30&meridian=14&norvik=exempt")
+  books = each_day(today => counted(season, today, known, deadline: 30, except: except))
+  expect heights(tab, "#catch-plot .tally.replay") == books[..closed + 1 - season.terms.opens]
+  expect tab.texts(css(".would-close")) == ["Would close {short_date(closed)}"]
 }

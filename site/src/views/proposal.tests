@@ -1,7 +1,7 @@
 import test_tabs { css, open_tab }
 import ../model {
-  closure, day, last_point, over_without_closing, overshoot, reported, under_without_closing,
-  whole_season,
+  closure, day, in_hindsight, last_point, over_without_closing, overshoot, reported,
+  under_without_closing, whole_season,
 }
 
 with test_tabs
@@ -98,4 +98,22 @@ test "a replay that doesn't close names the last day that it judged, and is unde
         == (closure(season, known, deadline: deadline) is none)
     }
   }
+}
+
+test "the season's replay follows the exceptions" {
+  (link, headline, words) = each(
+    (
+      "{in_hindsight}&deadline=7&meridian=exempt",
+      "Closes 18 Jul 6 days sooner",
+      "586 t stays in the sea, leaving an overshoot of 4,476 t (25%).",
+    ),
+    (
+      "/?history=202&known=2026-12-31&fished=2023-12-31&deadline=90&meridian=7",
+      "Closes 21 Dec instead of staying open",
+      "1,065 t stays in the sea, leaving an overshoot of 1,548 t (7%).",
+    ),
+  )
+  tab = open_tab(link)
+  expect tab.texts(css(".proposal .headline")) == [headline]
+  expect tab.texts(css(".effect")) == [words]
 }

@@ -1,6 +1,7 @@
 import test_tabs { css, open_tab }
 import ../model {
-  closure, day, over_without_closing, overshoot, tonnes_in, under_without_closing, whole_season,
+  closure, day, in_hindsight, over_without_closing, overshoot, tonnes_in, under_without_closing,
+  whole_season,
 }
 import ../records { Entry, Logbook, NoSubstitute, Records }
 import ../rules/calendar { date_of, day_of, short_date }
@@ -206,4 +207,18 @@ test "a column of dates is sorted as it reads" (seasons: [(Nearby, Nearby); 7])
     expect dates.size == 7
     expect dates == dates.sorted_by(date => calendar.find(date) else panic("that isn't a date"))
   }
+}
+
+test "the headline, the bars and the table follow the exceptions, but None is what happened" {
+  tab = open_tab("{in_hindsight}&deadline=7&meridian=exempt")
+  expect tab.texts(css(".treaty .headline")) == ["16,859 t less overshoot, or 22% of it"]
+  remaining = tab.texts(css(".remaining"))
+  expect [0, 2, 5, 9].map(at => remaining[at]) == ["50,254 t", "58,692 t", "71,637 t", "75,551 t"]
+  expect tab.texts(css(".season-table tbody tr"))[4]
+    == "2021 18,000 t 24 Jul 5,062 t 18 Jul 4,476 t"
+}
+
+test "a link's exceptions can be stricter or looser than the general deadline" {
+  tab = open_tab("{in_hindsight}&deadline=7&meridian=500&tessaly=-3&calder=soon&rival-skerry=3")
+  expect tab.texts(css(".bar[aria-pressed=true] .remaining")) == ["55,029 t"]
 }
