@@ -92,9 +92,10 @@ test "nothing that's pressed or typed at random breaks it" {
 }
 
 test "Shift+Tab doesn't leave the deadline's slider hidden under the cursors" {
+  set_time_limit(120s)
   tab = open_tab("/")
   tab.focus("Show 2006")
-  for _ in 0..40 {
+  for _ in 0..60 {
     if not tab.is_focused("Treaty deadline") { tab.press("shift+tab") }
   }
 

@@ -3,7 +3,8 @@ import router
 import ./bookmark { Bookmark, last_history, longest_deadline }
 import ./records { whole_history }
 import ./rules/calendar { Day, day_of, year_of }
-import ./rules/draft { Draft }
+import ./rules/draft { Clause, Draft }
+import ./rules/fleet { Fleet }
 import ./rules/invent { first_day, last_day, last_fishing_day }
 
 const days_played_a_second = 24.0
@@ -40,6 +41,10 @@ pub fn set_fished(day: Day) {
 pub fn set_deadline(days: Int) {
   @draft = @draft.with_general(days.clamp(0, longest_deadline))
 }
+
+pub fn set_clause(fleet: Fleet, clause: Clause) { @draft = @draft.with_clause(fleet, clause) }
+
+pub fn clear_exceptions() { @draft = Draft { general: @draft.general } }
 
 pub fn invent_another() { @history_number = @history_number % last_history + 1 }
 

@@ -64,6 +64,11 @@ pub fn tonnes_in(text: Str) -> Int {
     else panic("that isn't a weight")
 }
 
+// What's picked for each fleet, from Meridian down to Skerry.
+pub fn chosen(tab: BrowserTab) -> List<Text> {
+  Fleet.all.reversed().map(fleet => tab.value("{fleet.short}'s deadline"))
+}
+
 // Moves the pointer to a fraction of the way across an element.
 pub fn point_across(tab: BrowserTab, selector: Str, fraction: F64) {
   box = tab.bounding_box(css(selector))

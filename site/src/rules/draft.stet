@@ -22,6 +22,8 @@ pub fn Draft.deadline(self, fleet: Fleet) -> Deadline? {
   }
 }
 
+pub fn Draft.has_exceptions(self) -> Bool { @clauses.any(clause => clause != :general) }
+
 pub fn Draft.with_clause(self, fleet: Fleet, clause: Clause) -> Draft {
   claim result.clause(fleet) == clause and result.general == @general
   claim every other: Fleet { other == fleet or result.clause(other) == @clause(other) }

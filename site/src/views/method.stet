@@ -24,8 +24,9 @@ pub view Method() {
       <h3>"The replay"</h3>
       <p>
         "The fishery closes at the end of the day on which the tally reaches the quota, and doesn't "
-        "reopen. A replay assumes that every fleet meets the deadline with the same first figure, "
-        "that corrections keep their dates, and that boats fish as they did until the closure."
+        "reopen. A replay assumes that every fleet meets its deadline with the same first figure, "
+        "that corrections keep their dates, and that boats fish as they did until the closure. An "
+        "exempt fleet reports as it really did, and stops when the others do."
       </p>
     </section>
   </footer>

@@ -5,11 +5,12 @@ import ../rules/calendar { short_date }
 import ../rules/outcome { Outcome, outcome }
 import ../rules/season { Season }
 import ../rules/treaty { has_stopped }
+import ./exceptions { ExceptionsNote }
 import ./words { days, percent, tonnes }
 
-pub view DeadlineSlider(label: Str) {
+pub view DeadlineSlider(label: Str, words: Str = "Report within") {
   <label class="deadline-slider">
-    <span>"Report within " <b>{days(desk.draft.general)}</b></span>
+    <span>"{words} " <b>{days(desk.draft.general)}</b></span>
     <input
       type="range"
       aria-label={label}
@@ -32,6 +33,7 @@ pub view Proposal(season: Season, is_provisional: Bool) {
   <section class="proposal">
     <h3>"With a deadline"</h3>
     <DeadlineSlider label="Reporting deadline"/>
+    <ExceptionsNote/>
     if @replay.closed is some(closed) {
       <p class="headline">
         <b>"Closes {short_date(closed)}"</b>

@@ -3,6 +3,7 @@ import ../desk
 import ../rules/calendar { full_date }
 import ../rules/estimate { has_reports_out }
 import ../rules/treaty { Bargain, bargain, has_stopped }
+import ./exceptions { ExceptionsEditor, ExceptionsNote }
 import ./proposal { DeadlineSlider }
 import ./season_table { SeasonTable }
 import ./words { days, percent, tonnes }
@@ -29,17 +30,26 @@ pub view TreatyPanel() {
         </p>
       }
     </hgroup>
-    if @actual.seasons == 0 {
-      <p class="remark">"Move the date known past the first closure to compare deadlines."</p>
-    } else {
-      <div class="sides">
-        <div>
+    <div class="sides">
+      <div>
+        <h3>"The draft"</h3>
+        <DeadlineSlider label="Treaty deadline" words="General deadline:"/>
+        <ExceptionsEditor/>
+        if @actual.seasons > 0 {
           <Summary actual={@actual}/>
           <Bars actual={@actual}/>
-        </div>
-        <SeasonTable/>
+        }
       </div>
-    }
+      if @actual.seasons == 0 {
+        <p class="remark">"Move the date known past the first closure to compare deadlines."</p>
+      } else {
+        <section class="by-season">
+          <h3>"Season by season"</h3>
+          <ExceptionsNote/>
+          <SeasonTable/>
+        </section>
+      }
+    </div>
   </section>
 }
 
@@ -47,17 +57,19 @@ view Summary(actual: Bargain) {
   live proposed = bargain(desk.archive, desk.draft)
   live spared = actual.overshoot - @proposed.overshoot
 
-  <DeadlineSlider label="Treaty deadline"/>
-  <p class="headline">
-    <b>"{tonnes(@spared)} less"</b>
-    " overshoot, or {percent(@spared, actual.overshoot)}% of it"
-  </p>
+  <div class="summary">
+    <p class="headline">
+      <b>"{tonnes(@spared)} less"</b>
+      " overshoot, or {percent(@spared, actual.overshoot)}% of it"
+    </p>
+    <ExceptionsNote/>
+  </div>
 }
 
 view Bars(actual: Bargain) {
   <div class="bars">
     <div class="bar heads" aria-hidden="true">
-      <span>"Deadline"</span>
+      <span>"General deadline"</span>
       <span>"Overshoot that remains"</span>
       <span>"Reports hurried"</span>
     </div>
@@ -74,6 +86,7 @@ view Bars(actual: Bargain) {
     <div class="bar"><Bar name="None" found={actual} most={actual.overshoot}/></div>
   </div>
   <p class="remark">
+    "Each bar keeps the draft's exceptions, while None is what really happened. "
     "Even same-day reports can leave some overshoot, since a deadline does nothing about the last "
     "day's fishing or about figures that are corrected upward later."
   </p>

@@ -1,0 +1,54 @@
+// A draft's exceptions: how they're set, and how they're named beside a replay.
+import ../bookmark { clause_part, longest_deadline, read_clause }
+import ../desk
+import ../rules/draft { Draft }
+import ../rules/fleet { Fleet }
+import ./words { days }
+
+// Gives a fleet's terms, such as "Meridian 14 days" or "Skerry exempt".
+pub fn fleet_terms(draft: Draft, fleet: Fleet) -> Text {
+  "{fleet.short} {draft.deadline(fleet).map(it => days(it)) else "exempt"}"
+}
+
+// Returns none if the draft has no exceptions.
+pub fn exceptions_text(draft: Draft) -> Text? {
+  if not draft.has_exceptions() { return none }
+  Fleet.all.reversed()
+    .filter(fleet => draft.clause(fleet) != :general)
+    .map(fleet => fleet_terms(draft, fleet))
+    .join(", ")
+}
+
+pub view ExceptionsNote() {
+  if exceptions_text(desk.draft) is some(named) { <p class="exceptions">"Exceptions: {named}"</p> }
+}
+
+pub view ExceptionsEditor() {
+  <div class="clauses" role="group" aria-label="Each fleet's deadline">
+    for fleet in Fleet.all.reversed() { <ClausePicker fleet={fleet}/> }
+    // A button that was really disabled would drop the keyboard's focus as soon as it was pressed.
+    <button aria-disabled={not desk.draft.has_exceptions()} on.click={desk.clear_exceptions()}>
+      "Clear exceptions"
+    </button>
+  </div>
+}
+
+// Each option's value is what a link would say.
+view ClausePicker(fleet: Fleet) {
+  live chosen = clause_part(desk.draft.clause(fleet)) else "general"
+
+  <label class="fleet-{fleet.name}" class.excepted={desk.draft.clause(fleet) != :general}>
+    <span><i class="swatch fleet"></i>{fleet.short}</span>
+    <select
+      aria-label="{fleet.short}'s deadline"
+      value={@chosen}
+      on.change={desk.set_clause(fleet, read_clause(value))}
+    >
+      <option value="general">"General"</option>
+      <option value="exempt">"Exempt"</option>
+      <optgroup label="Its own deadline">
+        for count in 0..=longest_deadline { <option value="{count}">{days(count)}</option> }
+      </optgroup>
+    </select>
+  </label>
+}
