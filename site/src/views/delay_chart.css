@@ -8,6 +8,9 @@
 .horizon { stroke: var(--known); stroke-width: 2 }
 .deadline { position: absolute; inset-inline: 0; border-top: 2px solid var(--deadline) }
 .due { color: var(--deadline) }
+.own { stroke: var(--fleet); stroke-width: 3 }
+.swatch.stroke.dashed { border-top-style: dashed }
+.terms .swatch { width: 0.65rem; height: 0.65rem; border-radius: 50% }
 
 @media (max-width: 40rem) {
   .dots { stroke-width: 3.5 }

@@ -1,22 +1,35 @@
 // Every first report received so far, by when it was fished and how long it took. The date known
 // is a diagonal here, which shows why recent weeks seem to have no slow reports.
 import ../desk
+import ../rules/draft { Draft }
 import ../rules/fleet { Fleet }
 import ../rules/season { Season }
+import ../rules/treaty { is_late }
 import ./axes { Gridlines, Months }
 import ./drag { DragArea }
+import ./exceptions { fleet_terms }
 import ./plot { Layer, percent_along }
 import ./words { days }
 
 // This is longer than any invented delay.
 const top = 120
 
+// A fleet's own deadline is a dashed line, measured in pixels.
+const dash = 12
+const gap = 5
+
 pub view DelayChart(season: Season) {
   live terms = season.terms
   live right = @terms.days() - 1
   live today = season.known_on - @terms.opens
-  live slow = season.landings.count(landing => landing.delay() > desk.draft.general)
-  live summary = "{@slow} of the {season.landings.size} received so far took more than {days(desk.draft.general)}."
+  live slow = season.landings.count(landing => is_late(landing, desk.draft))
+  live limit = if desk.draft.has_exceptions() {
+    "their own fleet's deadline"
+  } else {
+    days(desk.draft.general)
+  }
+
+  live summary = "{@slow} of the {season.landings.size} received so far took more than {@limit}."
 
   <section class="panel delays">
     <hgroup>
@@ -43,7 +56,7 @@ pub view DelayChart(season: Season) {
             <path class="dots fleet-{fleet.name}" d={dots(season, fleet)}/>
           }
         </Layer>
-        <div class="deadline" style.bottom="{percent_along(desk.draft.general, 0, top)}%"></div>
+        <Deadlines draft={desk.draft} right={@right}/>
         <div
           class="cursor fished"
           style.left="{percent_along(desk.fished, @terms.opens, @terms.ends)}%"
@@ -51,11 +64,46 @@ pub view DelayChart(season: Season) {
       </DragArea>
       <Months terms={@terms}/>
     </div>
-    <ul class="legend">
-      <li><i class="swatch unseen"></i>"Can't have arrived by the date known"</li>
-      <li><i class="swatch stroke due"></i>"The deadline"</li>
-    </ul>
+    <Legend draft={desk.draft}/>
   </section>
+}
+
+view Deadlines(draft: Draft, right: Int) {
+  if draft.clauses.has(:general) {
+    <div class="deadline" style.bottom="{percent_along(draft.general, 0, top)}%"></div>
+  }
+  <Layer class="spills" right={right} top={top}>
+    for fleet in Fleet.all {
+      :own(limit) = draft.clause(fleet) else continue
+
+      // Fleets with the same deadline take turns along its line, so that none hides another.
+      sharing = Fleet.all.filter(other => draft.clause(other) == :own(limit))
+      turn = sharing.count(other => Int(other) < Int(fleet))
+      <path
+        class="own fleet-{fleet.name}"
+        d="M0,{limit} H{right}"
+        stroke-dasharray="{dash} {(dash + gap) * sharing.size - dash}"
+        stroke-dashoffset={-(dash + gap) * turn}
+      />
+    }
+  </Layer>
+}
+
+view Legend(draft: Draft) {
+  <ul class="legend terms">
+    for fleet in Fleet.all.reversed() {
+      <li class="fleet-{fleet.name}"><i class="swatch fleet"></i>{fleet_terms(draft, fleet)}</li>
+    }
+  </ul>
+  <ul class="legend">
+    <li><i class="swatch unseen"></i>"Can't have arrived by the date known"</li>
+    if draft.clauses.has(:general) {
+      <li><i class="swatch stroke due"></i>"The general deadline"</li>
+    }
+    if draft.clauses.any(clause => clause is :own(_)) {
+      <li><i class="swatch stroke dashed"></i>"A fleet's own, in its color"</li>
+    }
+  </ul>
 }
 
 // A line of no length is drawn as a dot, and stays round however the chart is stretched.

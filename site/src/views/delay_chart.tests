@@ -1,5 +1,5 @@
 import test_tabs { css, open_tab }
-import ../model { day, whole_season }
+import ../model { day, in_hindsight, whole_season }
 
 with test_tabs
 
@@ -37,4 +37,39 @@ test "no delay runs off the top of the chart" {
   for year in [2006, 2025] {
     expect whole_season(year).landings.all(it => it.delay() < top)
   }
+}
+
+test "a report is late against its own fleet's deadline, and an exempt fleet's never is" {
+  tab = open_tab("{in_hindsight}&deadline=7&meridian=exempt")
+  expect tab.has_text(
+    css(".delays"),
+    " 193 of the 462 received so far took more than their own fleet's deadline.",
+  )
+
+  tab.type("Tessaly's deadline", "35 days")
+  tab.type("Skerry's deadline", "0 days")
+  allowed = [0, 7, 7, 35, 9999]
+  slow =
+    whole_season(2021).landings.count(it => it.report.received > it.fished + allowed[Int(it.fleet)])
+  expect tab.has_text(css(".delays"), " {slow} of the 462 received")
+}
+
+test "each fleet's deadline is named and drawn, and the general one only while a fleet follows it" {
+  tab = open_tab("/?deadline=7&meridian=30&tessaly=14&calder=30&skerry=exempt")
+  expect tab.texts(css(".delays .terms li"))
+    == ["Meridian 30 days", "Tessaly 14 days", "Calder 30 days", "Norvik 7 days", "Skerry exempt"]
+  expect tab.count(css(".delays .own")) == 3 and tab.count(css(".delays .deadline")) == 1
+  lines = ["meridian", "tessaly", "calder"].map(fleet => {
+    ["d", "stroke-dasharray", "stroke-dashoffset"].map(
+      name => tab.attribute(css(".own.fleet-{fleet}"), name) else ""
+    )
+  })
+
+  // Meridian's dashes fall between Calder's.
+  expect lines[0] == ["M0,30 H364", "12 22", "-17"]
+  expect lines[1] == ["M0,14 H364", "12 5", "0"]
+  expect lines[2] == ["M0,30 H364", "12 22", "0"]
+
+  tab.type("Norvik's deadline", "Exempt")
+  expect tab.count(css(".delays .deadline")) == 0
 }
