@@ -18,11 +18,12 @@
   --background: var(--sheet);
   --card: var(--sheet);
 
-  --skerry: light-dark(#3a7d96, #24566b);
-  --norvik: light-dark(#6aa5c4, #39789b);
-  --calder: light-dark(#58aa9c, #2b7f73);
-  --tessaly: light-dark(#9acfb8, #539c83);
-  --meridian: light-dark(#b4c6de, #6c85ad);
+  /* The fleets differ in lightness as well as hue, and leave red, amber and violet their meanings. */
+  --skerry: light-dark(#2450b4, #4a72e0);
+  --norvik: light-dark(#b5a820, #c9bd3a);
+  --calder: light-dark(#12804e, #23a066);
+  --tessaly: light-dark(#db68a6, #e07ab4);
+  --meridian: light-dark(#3db4e8, #6ed3f5);
 
   --font-heading: "Iowan Old Style", "Palatino Linotype", Palatino, Georgia, "Liberation Serif", serif;
   --radius: 6px;

@@ -2,10 +2,11 @@
 .plot { flex: 1; min-height: clamp(15rem, 38vh, 28rem) }
 .plot .cursor.fished { bottom: -1.5rem }
 
-path.fleet { fill: var(--fleet) }
+/* The layers are paler than the dots, so that the tallies and the overshoot stand out from them. */
+path.fleet { fill: color-mix(in srgb, var(--fleet) 55%, var(--sheet)) }
 path.excess { fill: var(--over) }
 .swatch.excess { background: var(--over) }
-.swatch.fleets { background: linear-gradient(var(--meridian) 33%, var(--calder) 0 67%, var(--skerry) 0) }
+.swatch.fleets { background: linear-gradient(var(--meridian) 33%, var(--tessaly) 0 67%, var(--calder) 0); opacity: 0.55 }
 .tally { color: var(--ink) }
 path.tally { fill: none; stroke: currentColor; stroke-width: 2 }
 .replay { color: var(--deadline) }

@@ -2,7 +2,7 @@
 .chart { flex: 1; display: flex; flex-direction: column }
 .plot { flex: 1; min-height: 13rem }
 .spills { overflow: visible }
-.dots { stroke: color-mix(in srgb, var(--fleet) 80%, var(--ink)); stroke-width: 5.5; stroke-linecap: round }
+.dots { stroke: var(--fleet); stroke-width: 5.5; stroke-linecap: round }
 .unseen { fill: var(--ink); background: var(--ink); opacity: 0.08 }
 .swatch.unseen { opacity: 0.15 }
 .horizon { stroke: var(--known); stroke-width: 2 }
