@@ -81,13 +81,14 @@ hgroup p { color: var(--muted-foreground) }
 .unknown { position: absolute; inset: 0; background: radial-gradient(var(--rule) 1px, transparent 1.3px) right top / 6px 6px; pointer-events: none }
 
 .gridline { position: absolute; inset-inline: 0; border-top: 1px solid color-mix(in srgb, var(--rule) 60%, transparent) }
-.gridline span { position: absolute; right: calc(100% + 0.5rem); translate: 0 -50%; white-space: nowrap }
+.gridline span { position: absolute; right: calc(100% + 0.5rem); translate: 0 -50%; line-height: 1; white-space: nowrap }
 .months { position: relative; height: 1.5rem }
 .months span { position: absolute; top: 0; padding: 0.2rem 0 0 0.25rem; border-left: 1px solid var(--rule) }
 .gridline span, .months span { color: var(--muted-foreground); font-size: 0.75rem }
 
 .pin { position: absolute; z-index: 1; width: 12px; height: 12px; translate: -50% 50%; border: 2px solid var(--sheet); border-radius: 50%; background: currentColor }
-.pin span { position: absolute; padding: 0.05rem 0.4rem; border-radius: 4px; background: var(--sheet); box-shadow: 0 0 0 1px currentColor; font-size: 0.8rem; font-weight: 600; white-space: nowrap }
+.pin span { position: absolute }
+.pin span, .closed span { padding: 0.05rem 0.4rem; border-radius: 4px; background: var(--sheet); box-shadow: 0 0 0 1px currentColor; font-size: 0.8rem; font-weight: 600; white-space: nowrap }
 
 .legend { display: flex; flex-wrap: wrap; gap: 0.2rem 1.1rem; margin: 0; padding: 0; color: var(--muted-foreground); font-size: 0.8rem; list-style: none }
 .legend li { display: flex; align-items: center; gap: 0.4rem; margin: 0 }

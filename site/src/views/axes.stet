@@ -3,11 +3,16 @@ import ../rules/calendar { day_of, month_name }
 import ../rules/season { Terms }
 import ./plot { percent_along }
 
-// A line across the chart at every `step` tonnes.
-pub view Gridlines(top: Int, step: Int) {
+// The room that a level's label needs above and below it, as a percentage of the shortest chart.
+const label_reach = 7.5
+
+// A line across the chart at every `step` tonnes. Its number gives way to a `labeled` level nearby.
+pub view Gridlines(top: Int, step: Int, labeled: Int? = none) {
   for level in 0..top by step {
+    is_crowded =
+      labeled is some(other) and percent_along((level - other).abs(), 0, top) < label_reach
     <div class="gridline" style.bottom="{percent_along(level, 0, top)}%">
-      <span>{level.with_commas()}</span>
+      if not is_crowded { <span>{level.with_commas()}</span> }
     </div>
   }
 }
@@ -24,6 +29,6 @@ pub view Months(terms: Terms) {
 // A dot, which may have a label, at percentages of the chart's width and height.
 pub view Pin(x: F64, y: F64, label: Str = "", ...div) {
   <div class="pin" style.left="{x}%" style.bottom="{y}%" ...>
-    if not label.is_empty() { <span style.--along="{x}%">{label}</span> }
+    if not label.is_empty() { <span>{label}</span> }
   </div>
 }

@@ -15,11 +15,18 @@ path.level { stroke: var(--sheet); stroke-width: 1.5; stroke-dasharray: 4 3 }
 .would-close :global(span) { right: 0.7rem; bottom: 0.8rem }
 
 .quota { position: absolute; inset-inline: 0; border-top: 1.5px solid var(--over) }
-.quota span { position: absolute; bottom: 2px; left: 0.4rem; color: var(--over); font-size: 0.8rem; font-weight: 600 }
+
+/* The label is on the axis, where no cursor goes. */
+.quota span { position: absolute; right: calc(100% + 0.25rem); translate: 0 -50%; color: var(--over); font-size: 0.72rem; font-weight: 600; line-height: 1; text-align: right; white-space: nowrap }
+.quota b { display: block; font-weight: inherit }
 .closure { color: var(--ink) }
 
-/* The label slides left as the closure gets later, so that it stays inside the chart. */
-.closure :global(span) { top: 1rem; left: 50%; translate: calc(-1 * var(--along)) }
+/* The box runs down from the quota to below the tally, with a line from the pin to the label.
+   What pushes the label along shrinks if need be, so that it stays inside the chart. */
+.closed { --clear: var(--clear-wide); position: absolute; z-index: 1; inset: calc(100% - var(--level)) 0 calc(min(var(--clear), var(--level)) - 0.75rem); display: flex; align-items: end }
+.closed::before { content: ""; position: absolute; inset: 5px auto 0 var(--along); border-left: 1px solid }
+.closed::after { content: ""; order: -1; flex: 0 1 var(--along) }
+.closed span { flex: none; translate: 0 100% }
 
 .lane { height: 1.7rem }
 .handle {
@@ -40,6 +47,6 @@ path.level { stroke: var(--sheet); stroke-width: 1.5; stroke-dasharray: 4 3 }
 .handle:active { cursor: grabbing }
 
 @container (max-width: 36rem) {
-  .quota span { top: 2px; bottom: auto; font-size: 0.75rem }
-  .closure :global(span) { top: 1.75rem }
+  .closed { --clear: var(--clear-narrow) }
+  .would-close :global(span) { bottom: 1.1rem }
 }

@@ -37,7 +37,7 @@ pub view CatchChart(season: Season, curves: Curves) {
       day={desk.known}
       on.move={desk.set_known(value)}
     >
-      <Gridlines top={@top} step={5000}/>
+      <Gridlines top={@top} step={5000} labeled={@terms.quota}/>
       <Catch season={season} curves={curves} top={@top}/>
       <Replay season={season} top={@top}/>
       <Closure season={season} top={@top}/>
@@ -82,19 +82,38 @@ view Catch(season: Season, curves: Curves, top: Int) {
 view Closure(season: Season, top: Int) {
   live terms = season.terms
   live height = percent_along(@terms.quota, 0, top)
+  live books = tally(season, none)[..season.days_so_far()].list()
 
-  <div class="quota" style.bottom="{@height}%"><span>"Quota {tonnes(@terms.quota)}"</span></div>
+  <div class="quota" style.bottom="{@height}%">
+    <span>"Quota " <b>{tonnes(@terms.quota)}</b></span>
+  </div>
   <Layer right={@terms.days() - 1} top={top}>
-    <path class="tally" d={line(tally(season, none)[..season.days_so_far()])}/>
+    <path class="tally" d={line(@books)}/>
   </Layer>
   if closing_day(season, none) is some(closed) {
-    <Pin
-      class="closure"
-      x={across(@terms, closed)}
-      y={@height}
-      label="Closed {short_date(closed)}"
-    />
+    day = closed - @terms.opens
+    <Pin class="closure" x={across(@terms, closed)} y={@height}/>
+    <div
+      class="closed"
+      style.--along="{across(@terms, closed)}%"
+      style.--level="{@height}%"
+      style.--clear-wide="{percent_along(lowest_from(@books, min(day, last_start_wide)), 0, top)}%"
+      style.--clear-narrow="{percent_along(lowest_from(@books, min(day, last_start_narrow)), 0, top)}%"
+    >
+      <span>"Closed {short_date(closed)}"</span>
+    </div>
   }
+}
+
+// The "Closed" label lies to the right of its pin, and below all of the tally that passes over it.
+// After a late closure there's no room, so it slides left, as far as these days of the season on
+// the smallest wide chart and the smallest narrow one.
+const last_start_wide = 295
+const last_start_narrow = 190
+
+// It looks back a few days more, since a batch of reports can take the tally up the label's edge.
+fn lowest_from(books: [Int], day: Int) -> Int {
+  books[max(day - 4, 0)..].min() else panic("that day is still to come")
 }
 
 // The tally under the draft, up to the closure that it would have brought, and then the level at

@@ -101,3 +101,43 @@ test "the replayed tally and its closure follow each fleet's own deadline" {
   expect heights(tab, "#catch-plot .tally.replay") == books[..closed + 1 - season.terms.opens]
   expect tab.texts(css(".would-close")) == ["Would close {short_date(closed)}"]
 }
+
+test "the Closed label is inside the chart and below the tally, however late the closure" {
+  set_time_limit(120s)
+
+  // These close on 5 July, 5 November and 27 December.
+  (history, year) = each((1, 2007), (1, 2020), (4, 2015))
+  tab = open_tab("/?history={history}&known={year + 1}-01-31&fished={year}-12-31")
+  books = heights(tab, "#catch-plot .tally:not(.replay)")
+  scale = tab.attribute(css("#catch-plot .hatched"), "viewBox") else ""
+  top = scale.cut_last(' ').1?.to_float() else panic("it has no height")
+  for width in [320, 390, 690, 1280] {
+    tab.resize(width, 700)
+    (plot, label) = (tab.bounding_box(css("#catch-plot")), tab.bounding_box(css(".closed span")))
+    expect plot.x <= label.x and label.x + label.width <= plot.x + plot.width + 0.5
+    expect label.y + label.height < plot.y + plot.height
+    for at, total in books {
+      x = plot.x + plot.width * F64(at) / F64(books.size - 1)
+      if label.x - 2.0 <= x <= label.x + label.width + 2.0 {
+        expect plot.y + plot.height * (1.0 - F64(total) / top) < label.y - 2.0
+      }
+    }
+  }
+}
+
+test "no cursor can reach the Quota label, and no number on the axis runs into it" {
+  set_time_limit(120s)
+
+  // Their quotas are 18,000 t, 18,500 t and 20,000 t.
+  (year, quota) = each((2021, "18,000 t"), (2018, "18,500 t"), (2025, "20,000 t"))
+  tab = open_tab("/?known={year}-01-20&fished={year}-01-01")
+  expect tab.has_text(css(".quota"), quota)
+  for width in [320, 1280] {
+    tab.resize(width, 600)
+    label = tab.bounding_box(css(".quota span"))
+    expect tab.bounding_box(css(".season")).x < label.x
+    expect label.x + label.width < tab.bounding_box(css("#catch-plot .cursor.fished")).x
+    numbers = tab.bounding_boxes(css("#catch-plot .gridline span"))
+    expect numbers.size >= 5 and not numbers.any(it => it.overlaps(label))
+  }
+}

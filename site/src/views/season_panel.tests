@@ -66,9 +66,9 @@ test "the closure shows from the day that the tally reaches the quota" {
 
   tab = open_tab("/")
   tab.type("Date known", "2021-07-24")
-  expect tab.texts(css(".closure")) == ["Closed 24 Jul"]
+  expect tab.texts(css(".closed")) == ["Closed 24 Jul"]
   tab.type("Date known", "2021-07-23")
-  expect tab.count(css(".closure")) == 0
+  expect tab.count(css(".closure, .closed")) == 0
 }
 
 test "a season that hadn't opened shows nothing, and offers a way on" {
