@@ -52,8 +52,8 @@ pub view FleetTable(terms: Terms, curves: Curves) {
           "fleet" => <Name fleet={line.fleet}/>
           "delay" => <span class="delay">{delay_text(line)}</span>
           "reported" => <span class="reported">{tonnes(line.reported)}</span>
-          "unreported" => <span class="unreported">{tonnes(line.unreported)}</span>
-          else => <span class="together">{tonnes(line.together)}</span>
+          "unreported" => <span class="unreported">{estimate_text(line, line.unreported)}</span>
+          else => <span class="together">{estimate_text(line, line.together)}</span>
         }
       }
     </data_table.Table>
@@ -62,6 +62,11 @@ pub view FleetTable(terms: Terms, curves: Curves) {
 
 fn delay_text(line: Line) -> Text {
   if line.fleet is none { "–" } else { line.delay.map(it => days(it)) else "Not heard from" }
+}
+
+// A fleet that hasn't been heard from isn't guessed at, and "0 t" would look like knowledge.
+fn estimate_text(line: Line, amount: Int) -> Text {
+  if line.fleet is not none and line.delay is none { "Unknown" } else { tonnes(amount) }
 }
 
 view Name(fleet: Fleet?) {

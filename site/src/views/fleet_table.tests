@@ -58,3 +58,20 @@ test "each fleet has its own estimate and usual delay, as the model works them o
     expect tab.texts(css(".fleets .name"))[row].starts_with(fleet.title)
   }
 }
+
+test "a fleet that hasn't been heard from has no estimate, and adds nothing to the totals" {
+  tab = open_tab("/?history=1&known=2006-02-05&fished=2006-02-05")
+  for name in ["unreported", "together"] {
+    column = tab.texts(css(".fleets .{name}"))
+    expect column[..2] == ["Unknown", "Unknown"]
+    expect column[2..5].sum(it => tonnes_in(it)) == tonnes_in(column[5])
+  }
+
+  expect tab.texts(css(".fleets tbody tr")).last() == "All fleets – 1,144 t 285 t 1,429 t"
+}
+
+test "a fleet that's known from earlier seasons has an estimate before its first report of this one" {
+  tab = open_tab("/?known=2007-01-20&fished=2007-01-20")
+  expect tab.texts(css(".fleets .reported"))[0] == "0 t"
+  expect tonnes_in(tab.texts(css(".fleets .unreported"))[0]) > 0
+}
