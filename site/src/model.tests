@@ -114,6 +114,27 @@ pub fn overshoot(season: Season, known: Int, deadline: Int = 9999, except: Excep
   max(reported(season, last_day, known) - season.terms.quota, 0)
 }
 
+// A fleet's tonnes unseen at closure, reports hurried, tonnes given up and cost if exempt, over the
+// seasons that had ended.
+pub fn fleet_figures(history: [Season], known: Int, fleet: Fleet, deadline: Int, except: Exceptions) -> List<Int> {
+  var unseen = 0, hurried = 0, given_up = 0, if_exempt = 0
+  for season in history {
+    closed = closure(season, known) else season.terms.ends
+    if known < closed { continue }
+    would_close = closure(season, known, deadline: deadline, except: except) else season.terms.ends
+    caught = reported(season, closed, known, fleet: fleet)
+    unseen += caught - reported(season, closed, closed, fleet: fleet)
+    given_up += caught - reported(season, would_close, known, fleet: fleet)
+    hurried += season.landings.count(it => {
+      it.fleet == fleet and it.fished + allowed(fleet, deadline, except) < it.report.received <= known
+    })
+    if_exempt += overshoot(season, known, deadline: deadline, except: except + [(fleet, exempt)])
+      - overshoot(season, known, deadline: deadline, except: except)
+  }
+
+  [unseen, hurried, given_up, if_exempt]
+}
+
 // For each wait up to the longest seen, the share of a fleet's reports that take no longer. Each
 // longer delay is compared only with quicker reports of landings old enough to have shown it.
 pub fn shares(history: [Season], year: Int, known: Int, fleet: Fleet) -> List<F64> {

@@ -7,7 +7,7 @@ import ./season { Season }
 import ./tally { closes_on, closing_day }
 
 // Fishing goes on until the season's last day, unless the tally reaches the quota first.
-spec fn is_open(season: Season) -> Bool {
+pub spec fn is_open(season: Season) -> Bool {
   season.known_on < season.terms.ends and closes_on(season, none, none)
 }
 
