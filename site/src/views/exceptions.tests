@@ -20,7 +20,7 @@ test "each fleet can follow the general deadline, have its own or be exempt" {
 test "exceptions are named beside each replay, and nothing is said when there are none" {
   tab = open_tab("/?deadline=30&meridian=14&calder=30&skerry=exempt")
   tab.click(css(".bar .name", text: "3 days"))
-  for place in [".proposal", ".treaty .summary", ".treaty .by-season"] {
+  for place in [".proposal", ".treaty .summary", ".treaty .stakes", ".treaty .by-season"] {
     expect tab.texts(css("{place} .exceptions"))
       == ["Exceptions: Meridian 14 days, Calder 30 days, Skerry exempt"]
   }

@@ -2,10 +2,12 @@
 import ../desk
 import ../rules/calendar { full_date }
 import ../rules/estimate { has_reports_out }
+import ../rules/stakes { stakes }
 import ../rules/treaty { Bargain, bargain, has_stopped }
 import ./exceptions { ExceptionsEditor, ExceptionsNote }
 import ./proposal { DeadlineSlider }
 import ./season_table { SeasonTable }
+import ./stakes_table { StakesTable }
 import ./words { days, percent, tonnes }
 
 const usual_proposals: List<Int> = [0, 3, 7, 14, 21, 30, 45, 60, 90]
@@ -15,6 +17,7 @@ pub view TreatyPanel() {
   live unsettled = desk.archive.seasons
     .filter(it => has_stopped(it) and has_reports_out(desk.archive, it))
     .map(it => "{it.terms.year}")
+  live by_fleet = stakes(desk.archive, desk.draft)
 
   <section class="panel treaty">
     <hgroup>
@@ -23,12 +26,7 @@ pub view TreatyPanel() {
         "{@actual.seasons.with_noun("season", "seasons")} had ended by {full_date(desk.known)}. "
         "Each is replayed from the reports received by then."
       </p>
-      if not @unsettled.is_empty() {
-        <p class="unsettled">
-          "Reports are still out for {@unsettled.join(" and ")}. They may add to the overshoot, and "
-          "to what a deadline saves."
-        </p>
-      }
+      <Unsettled years={@unsettled} effect="add to the overshoot, and to what a deadline saves"/>
     </hgroup>
     <div class="sides">
       <div>
@@ -43,14 +41,28 @@ pub view TreatyPanel() {
       if @actual.seasons == 0 {
         <p class="remark">"Move the date known past the first closure to compare deadlines."</p>
       } else {
-        <section class="by-season">
-          <h3>"Season by season"</h3>
-          <ExceptionsNote/>
-          <SeasonTable/>
+        <section class="stakes">
+          <h3>"Who hides it, and who pays"</h3>
+          <Unsettled years={@unsettled} effect="change any of these figures"/>
+          <StakesTable stakes={@by_fleet}/>
         </section>
       }
     </div>
+    if @actual.seasons > 0 {
+      <section class="by-season">
+        <h3>"Season by season"</h3>
+        <ExceptionsNote/>
+        <SeasonTable/>
+      </section>
+    }
   </section>
+}
+
+// The panel is several screens long on a phone, so each part of it has the warning.
+view Unsettled(years: List<Text>, effect: Str) {
+  if not years.is_empty() {
+    <p class="unsettled">"Reports are still out for {years.join(" and ")}. They may {effect}."</p>
+  }
 }
 
 view Summary(actual: Bargain) {

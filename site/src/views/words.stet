@@ -1,11 +1,11 @@
 // How figures are written.
 
-pub fn tonnes(amount: Int) -> Text { "{amount.with_commas()} t" }
+pub fn tonnes(amount: Int) -> Text {
+  "{if amount < 0 { "−" } else { "" }}{amount.abs().with_commas()} t"
+}
 
 // Gives a change such as "+120 t" or "−35 t".
-pub fn signed_tonnes(amount: Int) -> Text {
-  "{if amount < 0 { "−" } else { "+" }}{tonnes(amount.abs())}"
-}
+pub fn signed_tonnes(amount: Int) -> Text { "{if amount < 0 { "" } else { "+" }}{tonnes(amount)}" }
 
 pub fn days(count: Int) -> Text { count.with_noun("day", "days") }
 
