@@ -15,6 +15,7 @@ pub data Bookmark {
   known: Day = day_of(2021, 8, 14),
   fished: Day = day_of(2021, 7, 24),
   draft: Draft = Draft { general: 7 },
+  rival: Draft? = none,
 }
 
 // A part that's missing or unreadable gets its default, and one that's out of range gets the
@@ -26,16 +27,17 @@ pub fn read(part: fn(Str) -> Text?) -> Bookmark {
     history: (part("history")?.to_int() else usual.history).clamp(1, last_history),
     known: (read_day(part("known")) else usual.known).clamp(first_day, last_day),
     fished: (read_day(part("fished")) else usual.fished).clamp(first_day, last_fishing_day),
-    draft: read_draft(general, part),
+    draft: read_draft(general, "", part),
+    rival: read_days(part("rival") else "").map(days => read_draft(days, "rival-", part)),
   }
 }
 
 fn read_day(text: Text?) -> Day? { time.Date.parse(try text)?.day_number() }
 
-fn read_draft(general: Int, part: fn(Str) -> Text?) -> Draft {
+fn read_draft(general: Int, prefix: Str, part: fn(Str) -> Text?) -> Draft {
   var draft = Draft { general }
   for fleet in Fleet.all {
-    draft = draft.with_clause(fleet, read_clause(part(fleet.name) else ""))
+    draft = draft.with_clause(fleet, read_clause(part("{prefix}{fleet.name}") else ""))
   }
 
   draft
@@ -68,13 +70,15 @@ pub fn clause_part(clause: Clause) -> Text? {
 
 pub fn Bookmark.address(self) -> Href {
   start: Href = "?history={@history}&known={date_of(@known)}&fished={date_of(@fished)}"
-  with_draft(start, @draft)
+  address = with_draft(start, "deadline", "", @draft)
+  if @rival is some(rival) { with_draft(address, "rival", "rival-", rival) } else { address }
 }
 
-fn with_draft(start: Href, draft: Draft) -> Href {
-  var address = web.with_query_param(start, "deadline", "{draft.general}")
+fn with_draft(start: Href, name: Str, prefix: Str, draft: Draft) -> Href {
+  var address = web.with_query_param(start, name, "{draft.general}")
   for fleet in Fleet.all {
-    address = web.with_query_param(address, fleet.name, clause_part(draft.clause(fleet)))
+    address =
+      web.with_query_param(address, "{prefix}{fleet.name}", clause_part(draft.clause(fleet)))
   }
 
   address

@@ -66,8 +66,11 @@ test read_clause {
   "99999999999999999999x" => :general
 }
 
-test "any draft is read back from its address" (terms: ShortDraft) {
-  bookmark = Bookmark { draft: terms.draft() }
+test "any draft and rival are read back from their address" (
+  terms: ShortDraft,
+  other: ShortDraft?,
+) {
+  bookmark = Bookmark { draft: terms.draft(), rival: other?.draft() }
   expect read_address(bookmark.address()) == bookmark
 }
 
@@ -80,4 +83,14 @@ test "exceptions outlast the general deadline, the dates and the history" {
   wait(1s)
   expect tab.address()
     == "/?history=2&known=2013-01-01&fished=2012-12-31&deadline=21&skerry=exempt&tessaly=0&meridian=90"
+}
+
+test "a rival has its own parts, and there's none without a readable general deadline" {
+  both = read_address("?deadline=30&skerry=exempt&rival=500&rival-meridian=-1&rival-calder=soon")
+  expect both.draft == Draft { general: 30 }.with_clause(:skerry, :exempt)
+  expect both.rival == Draft { general: 90 }.with_clause(:meridian, :own(0))
+  expect read_address("?rival=0").rival == Draft { general: 0 }
+  for part in ["", "&rival=", "&rival=soon", "&rival=exempt"] {
+    expect read_address("?rival-skerry=3{part}") == Bookmark {}
+  }
 }

@@ -1,4 +1,5 @@
-// The page's state: two cursors, a draft of the treaty, and what was known where the cursors stand.
+// The page's state: two cursors, a draft of the treaty and any rival, and what was known where the
+// cursors stand.
 import router
 import ./bookmark { Bookmark, last_history, longest_deadline }
 import ./records { whole_history }
@@ -15,6 +16,7 @@ pub var history_number = linked().history
 pub var known: Day = linked().known
 pub var fished: Day = linked().fished
 pub var draft: Draft = linked().draft
+pub var rival: Draft? = linked().rival
 pub var is_playing = false
 
 // The whole history is private to this file. The views get only `archive`, which is how they're
@@ -45,6 +47,16 @@ pub fn set_deadline(days: Int) {
 pub fn set_clause(fleet: Fleet, clause: Clause) { @draft = @draft.with_clause(fleet, clause) }
 
 pub fn clear_exceptions() { @draft = Draft { general: @draft.general } }
+
+pub fn keep_as_rival() { @rival = @draft }
+
+pub fn swap_drafts() {
+  other = @rival else return
+  @rival = @draft
+  @draft = other
+}
+
+pub fn drop_rival() { @rival = none }
 
 pub fn invent_another() { @history_number = @history_number % last_history + 1 }
 
@@ -80,9 +92,9 @@ task play {
 
 // The address waits for the cursors to rest, since browsers limit how often it may change.
 task keep_address {
-  restart on @history_number, @known, @fished, @draft
+  restart on @history_number, @known, @fished, @draft, @rival
 
   await sleep(250ms)
-  shown = Bookmark { history: @history_number, known: @known, fished: @fished, draft: @draft }
+  shown = Bookmark { history: @history_number, known: @known, fished: @fished, draft: @draft, rival: @rival }
   if shown != linked() { router.replace(shown.address()) }
 }

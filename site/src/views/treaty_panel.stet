@@ -6,6 +6,7 @@ import ../rules/stakes { stakes }
 import ../rules/treaty { Bargain, bargain, has_stopped }
 import ./exceptions { ExceptionsEditor, ExceptionsNote }
 import ./proposal { DeadlineSlider }
+import ./rival { Comparison, RivalButtons }
 import ./season_table { SeasonTable }
 import ./stakes_table { StakesTable }
 import ./words { days, percent, tonnes }
@@ -17,6 +18,7 @@ pub view TreatyPanel() {
   live unsettled = desk.archive.seasons
     .filter(it => has_stopped(it) and has_reports_out(desk.archive, it))
     .map(it => "{it.terms.year}")
+  live proposed = bargain(desk.archive, desk.draft)
   live by_fleet = stakes(desk.archive, desk.draft)
 
   <section class="panel treaty">
@@ -34,19 +36,31 @@ pub view TreatyPanel() {
         <DeadlineSlider label="Treaty deadline" words="General deadline:"/>
         <ExceptionsEditor/>
         if @actual.seasons > 0 {
-          <Summary actual={@actual}/>
+          <Summary actual={@actual} proposed={@proposed}/>
           <Bars actual={@actual}/>
         }
       </div>
-      if @actual.seasons == 0 {
-        <p class="remark">"Move the date known past the first closure to compare deadlines."</p>
-      } else {
-        <section class="stakes">
-          <h3>"Who hides it, and who pays"</h3>
-          <Unsettled years={@unsettled} effect="change any of these figures"/>
-          <StakesTable stakes={@by_fleet}/>
+      <div>
+        if @actual.seasons == 0 {
+          <p class="remark">"Move the date known past the first closure to compare deadlines."</p>
+        } else {
+          <section class="stakes">
+            <h3>"Who hides it, and who pays"</h3>
+            <Unsettled years={@unsettled} effect="change any of these figures"/>
+            <StakesTable stakes={@by_fleet}/>
+          </section>
+        }
+        <section class="rival">
+          <h3>"A rival"</h3>
+          <RivalButtons/>
+          if desk.rival is some(rival) {
+            <Unsettled years={@unsettled} effect="change how the two compare"/>
+            <Comparison rival={rival} proposed={@proposed} by_fleet={@by_fleet}/>
+          } else {
+            <p class="remark">"Keep this draft, then write another to see the two side by side."</p>
+          }
         </section>
-      }
+      </div>
     </div>
     if @actual.seasons > 0 {
       <section class="by-season">
@@ -65,9 +79,8 @@ view Unsettled(years: List<Text>, effect: Str) {
   }
 }
 
-view Summary(actual: Bargain) {
-  live proposed = bargain(desk.archive, desk.draft)
-  live spared = actual.overshoot - @proposed.overshoot
+view Summary(actual: Bargain, proposed: Bargain) {
+  live spared = actual.overshoot - proposed.overshoot
 
   <div class="summary">
     <p class="headline">
