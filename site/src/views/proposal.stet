@@ -1,11 +1,12 @@
-// The deadline that's proposed, and what it would have done to a season.
+// The general deadline, and what the draft and any rival would have done to a season.
 import ../bookmark { longest_deadline }
 import ../desk
 import ../rules/calendar { short_date }
+import ../rules/draft { Draft }
 import ../rules/outcome { Outcome, outcome }
 import ../rules/season { Season }
 import ../rules/treaty { has_stopped }
-import ./exceptions { ExceptionsNote }
+import ./exceptions { ExceptionsNote, exceptions_text }
 import ./words { days, percent, tonnes }
 
 pub view DeadlineSlider(label: Str, words: Str = "Report within") {
@@ -26,6 +27,8 @@ pub view DeadlineSlider(label: Str, words: Str = "Report within") {
 pub view Proposal(season: Season, is_provisional: Bool) {
   live actual = outcome(season, none)
   live replay = outcome(season, desk.draft)
+  live rival_closed = if desk.rival is some(rival) { outcome(season, rival).closed } else { none }
+  live may_yet_close = is_provisional or not has_stopped(season)
 
   // Reports that come after the season's end can still take it over the quota, but can't close it.
   live judged = min(season.known_on, season.terms.ends)
@@ -40,10 +43,7 @@ pub view Proposal(season: Season, is_provisional: Bool) {
         " {how_much_sooner(closed, @actual)}"
       </p>
       <p class="effect">{effect(@actual, @replay, season.terms.quota)}</p>
-      if is_provisional {
-        <p class="remark">"Reports are still out, and they may bring that closure forward."</p>
-      }
-    } else if is_provisional or not has_stopped(season) {
+    } else if @may_yet_close {
       <p class="headline"><b>"Too soon to say"</b></p>
       <p class="effect">
         "The reports received so far don't reach the quota by {short_date(@judged)}, even if "
@@ -56,7 +56,33 @@ pub view Proposal(season: Season, is_provisional: Bool) {
         "the same."
       </p>
     }
+    if desk.rival is some(rival) {
+      <RivalClosure rival={rival} closed={@rival_closed} may_yet_close={@may_yet_close}/>
+    }
+    if is_provisional and (@replay.closed else @rival_closed) is not none {
+      which = if @replay.closed is none or @rival_closed is none { "that" } else { "either" }
+      <p class="remark">"Reports are still out, and they may bring {which} closure forward."</p>
+    }
   </section>
+}
+
+view RivalClosure(rival: Draft, closed: Int?, may_yet_close: Bool) {
+  <p class="under-rival">
+    "Under the rival: "
+    <b>
+      if closed is some(day) {
+        "closes {short_date(day)}"
+      } else if may_yet_close {
+        "too soon to say"
+      } else {
+        "no closure"
+      }
+    </b>
+    <small>
+      "Report within {days(rival.general)}"
+      if exceptions_text(rival) is some(named) { ". Exceptions: {named}" }
+    </small>
+  </p>
 }
 
 fn how_much_sooner(closed: Int, actual: Outcome) -> Text {

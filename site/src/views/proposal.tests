@@ -1,4 +1,4 @@
-import test_tabs { css, open_tab }
+import test_tabs { BrowserTab, css, open_tab }
 import ../model {
   closure, day, in_hindsight, last_point, over_without_closing, overshoot, reported,
   under_without_closing, whole_season,
@@ -116,4 +116,53 @@ test "the season's replay follows the exceptions" {
   tab = open_tab(link)
   expect tab.texts(css(".proposal .headline")) == [headline]
   expect tab.texts(css(".effect")) == [words]
+}
+
+// What's said of the closure under the draft, and then under the rival.
+fn verdicts(tab: BrowserTab) -> List<Text> {
+  tab.texts(css(".proposal .headline b, .under-rival b"))
+}
+
+test "the rival's closing date is given with its terms, and only if there's a rival" {
+  tab = open_tab(
+    "{in_hindsight}&deadline=14&meridian=0&tessaly=0&norvik=exempt&skerry=exempt&rival=7"
+  )
+  expect verdicts(tab) == ["Closes 22 Jun", "closes 27 Jun"]
+  expect tab.texts(css(".under-rival small")) == ["Report within 7 days"]
+
+  tab.click("Swap the two")
+  expect verdicts(tab) == ["Closes 27 Jun", "closes 22 Jun"]
+  expect tab.texts(css(".under-rival small")) == [
+    "Report within 14 days. Exceptions: Meridian 0 days, Tessaly 0 days, Norvik exempt, Skerry exempt",
+  ]
+
+  tab.click("Drop the rival")
+  expect tab.count(css(".under-rival")) == 0
+}
+
+test "both closing dates follow the date known, and are marked while reports are out" {
+  tab = open_tab(
+    "/?history=1&known=2021-08-14&fished=2021-07-24&deadline=30&meridian=14&skerry=exempt&rival=7"
+  )
+  expect verdicts(tab) == ["Closes 15 Jul", "closes 6 Jul"]
+  expect tab.is_visible("Reports are still out, and they may bring either closure forward.")
+
+  tab.type("Date known", "2026-12-31")
+  expect verdicts(tab) == ["Closes 4 Jul", "closes 27 Jun"]
+  expect tab.count(css(".proposal .remark")) == 0
+}
+
+test "a rival can close a season that the draft doesn't, or leave one open" {
+  (season, known) = (whole_season(2023, history: over_without_closing), day("2024-02-20"))
+  closed = closure(season, known, deadline: 0) else panic("it never closes")
+  tab = open_tab(
+    "/?history={over_without_closing}&fished=2023-12-31&known=2024-02-20&deadline=90&rival=0"
+  )
+  expect verdicts(tab) == ["Too soon to say", "closes {short_date(closed)}"]
+  expect tab.is_visible("Reports are still out, and they may bring that closure forward.")
+
+  tab.click("Swap the two")
+  expect tab.texts(css(".under-rival b")) == ["too soon to say"]
+  tab.type("Date known", "2024-12-31")
+  expect tab.texts(css(".under-rival b")) == ["no closure"]
 }
