@@ -76,6 +76,35 @@ test "the page fits a phone" {
   expect not tab.overflows_horizontally(css("html"))
 }
 
+test "exceptions and a rival fit a phone, with the two drafts still side by side" {
+  set_time_limit(120s)
+  tab = open_tab(
+    "/?known=2026-12-31&deadline=0&skerry=exempt&calder=90&rival=90&rival-meridian=exempt"
+  )
+  tab.resize(each(320, 360), 740)
+  expect not tab.overflows_horizontally(css("html"))
+  for part in [".comparison", ".by-fleet", ".clauses", ".proposal"] {
+    expect not tab.overflows_horizontally(css(part))
+  }
+
+  cells = tab.bounding_boxes(css(".comparison tbody tr:last-child > *"))
+  expect cells.size == 4 and cells.all(cell => cell.y == cells[0].y)
+}
+
+test "a draft can be kept, changed and swapped by the keyboard alone" {
+  set_time_limit(120s)
+  tab = open_tab("/?known=2006-02-05&fished=2006-02-05")
+  tab.press_in("Keep the draft as the rival", "enter")
+  for key in ["shift+tab", "shift+tab", "down", "shift+tab", "down", "down", "down"] {
+    tab.press(key)
+  }
+
+  expect tab.texts(css(".proposal .exceptions")) == ["Exceptions: Norvik 1 day, Skerry exempt"]
+  for key in ["tab", "tab", "tab", "tab", "enter"] { tab.press(key) }
+  expect tab.count(css(".proposal .exceptions")) == 0
+  expect tab.has_text(css(".under-rival"), "Exceptions: Norvik 1 day, Skerry exempt")
+}
+
 test "the ends of the record can be shown, with any deadline" {
   (known, fished) = (each("2006-01-01", "2026-12-31"), each("2006-01-01", "2025-12-31"))
   tab = open_tab("/?known={known}&fished={fished}&deadline={each(0, 90)}")
@@ -106,7 +135,7 @@ test "Shift+Tab doesn't leave the deadline's slider hidden under the cursors" {
 test "every control below the cursors is in sight when the keyboard reaches it" {
   set_time_limit(120s)
   (width, height) = each((1280, 800), (900, 500))
-  tab = open_tab("/?known=2009-12-31&fished=2009-12-31")
+  tab = open_tab("/?known=2009-12-31&fished=2009-12-31&meridian=14&rival=30")
   tab.resize(width, height)
   tab.focus("Date fished slider")
   for (key, last) in [("tab", "Show 2006"), ("shift+tab", "Go to closing day")] {

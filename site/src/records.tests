@@ -59,11 +59,11 @@ fn attributes(tab: BrowserTab, element: Str, name: Str) -> List<Text> {
 
 // All of the page's words, shapes, scales and positions. It names no chart, so that it covers any
 // that's added later.
-fn page(history: List<Logbook>?, known: Str, fished: Str) -> List<Text> {
+fn page(history: List<Logbook>?, known: Str, fished: Str, drafts: Str = "") -> List<Text> {
   Records.substitute.answer_next(history)
 
   // The date is reached from the end of the record, in case a view remembers what it has seen.
-  tab = open_tab("/?known=2026-12-31&fished={fished}")
+  tab = open_tab("/?known=2026-12-31&fished={fished}{drafts}")
   tab.type("Date known slider", "{day(known)}")
   var shown = tab.screen().lines()[1..].map(line => Text(line))
   for name in ["d", "viewBox", "style"] { shown.append(attributes(tab, "main", name)) }
@@ -71,11 +71,11 @@ fn page(history: List<Logbook>?, known: Str, fished: Str) -> List<Text> {
   shown
 }
 
-fn expect_no_hindsight(known: Str, fished: Str) {
-  shown = page(silent_after(day(known)), known, fished)
+fn expect_no_hindsight(known: Str, fished: Str, drafts: Str = "") {
+  shown = page(silent_after(day(known)), known, fished, drafts: drafts)
   expect shown.count(line => line.starts_with("d=M")) > 10
-  expect page(flooded_after(day(known)), known, fished) == shown
-  expect page(none, known, fished) == shown
+  expect page(flooded_after(day(known)), known, fished, drafts: drafts) == shown
+  expect page(none, known, fished, drafts: drafts) == shown
 }
 
 test "nothing that arrives later changes the opening view" {
@@ -101,6 +101,15 @@ test "nothing that arrives later changes the eve of a season" {
 test "nothing that arrives later changes the eve of a closure, or the day itself" {
   set_time_limit(120s)
   expect_no_hindsight(each("2006-08-09", "2006-08-10"), "2006-12-31")
+}
+
+test "nothing that arrives later changes a draft with exceptions, or its rival" {
+  set_time_limit(120s)
+
+  // These are two weeks after one real closure, and the eve of another.
+  (known, fished) = each(("2007-07-20", "2007-12-31"), ("2006-08-09", "2006-12-31"))
+  drafts = "&deadline=30&meridian=14&skerry=exempt&rival=3&rival-tessaly=exempt&rival-meridian=0"
+  expect_no_hindsight(known, fished, drafts: drafts)
 }
 
 test "the same flood does change the page on the day that it arrives" {

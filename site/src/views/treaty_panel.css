@@ -1,5 +1,6 @@
 .sides { display: grid; grid-template-columns: minmax(0, 2fr) minmax(0, 3fr); gap: 1.25rem 2.5rem; margin-top: 0.75rem }
-.by-season, .rival { margin-top: 1.5rem }
+.by-season { margin-top: 1.5rem }
+.rival { margin-bottom: 1.25rem }
 .unsettled { color: var(--estimate-text) }
 .sides .unsettled { font-size: 0.85rem }
 .headline b { color: var(--deadline) }

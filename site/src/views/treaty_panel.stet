@@ -41,15 +41,6 @@ pub view TreatyPanel() {
         }
       </div>
       <div>
-        if @actual.seasons == 0 {
-          <p class="remark">"Move the date known past the first closure to compare deadlines."</p>
-        } else {
-          <section class="stakes">
-            <h3>"Who hides it, and who pays"</h3>
-            <Unsettled years={@unsettled} effect="change any of these figures"/>
-            <StakesTable stakes={@by_fleet}/>
-          </section>
-        }
         <section class="rival">
           <h3>"A rival"</h3>
           <RivalButtons/>
@@ -60,6 +51,15 @@ pub view TreatyPanel() {
             <p class="remark">"Keep this draft, then write another to see the two side by side."</p>
           }
         </section>
+        if @actual.seasons == 0 {
+          <p class="remark">"Move the date known past the first closure to compare deadlines."</p>
+        } else {
+          <section class="stakes">
+            <h3>"Who hides it, and who pays"</h3>
+            <Unsettled years={@unsettled} effect="change any of these figures"/>
+            <StakesTable stakes={@by_fleet}/>
+          </section>
+        }
       </div>
     </div>
     if @actual.seasons > 0 {
