@@ -95,6 +95,13 @@ task keep_address {
   restart on @history_number, @known, @fished, @draft, @rival
 
   await sleep(250ms)
-  shown = Bookmark { history: @history_number, known: @known, fished: @fished, draft: @draft, rival: @rival }
+  shown = Bookmark {
+    history: @history_number,
+    known: @known,
+    fished: @fished,
+    draft: @draft,
+    rival: @rival,
+  }
+
   if shown != linked() { router.replace(shown.address()) }
 }

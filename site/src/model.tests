@@ -116,7 +116,13 @@ pub fn overshoot(season: Season, known: Int, deadline: Int = 9999, except: Excep
 
 // A fleet's tonnes unseen at closure, reports hurried, tonnes given up and cost if exempt, over the
 // seasons that had ended.
-pub fn fleet_figures(history: [Season], known: Int, fleet: Fleet, deadline: Int, except: Exceptions) -> List<Int> {
+pub fn fleet_figures(
+  history: [Season],
+  known: Int,
+  fleet: Fleet,
+  deadline: Int,
+  except: Exceptions,
+) -> List<Int> {
   var unseen = 0, hurried = 0, given_up = 0, if_exempt = 0
   for season in history {
     closed = closure(season, known) else season.terms.ends
@@ -126,8 +132,10 @@ pub fn fleet_figures(history: [Season], known: Int, fleet: Fleet, deadline: Int,
     unseen += caught - reported(season, closed, closed, fleet: fleet)
     given_up += caught - reported(season, would_close, known, fleet: fleet)
     hurried += season.landings.count(it => {
-      it.fleet == fleet and it.fished + allowed(fleet, deadline, except) < it.report.received <= known
+      it.fleet == fleet
+        and it.fished + allowed(fleet, deadline, except) < it.report.received <= known
     })
+
     if_exempt += overshoot(season, known, deadline: deadline, except: except + [(fleet, exempt)])
       - overshoot(season, known, deadline: deadline, except: except)
   }

@@ -15,6 +15,11 @@ pub fn Draft.clause(self, fleet: Fleet) -> Clause { @clauses[Int(fleet)] }
 
 // Returns none for a fleet that's exempt.
 pub fn Draft.deadline(self, fleet: Fleet) -> Deadline? {
+  // The claims about replays call this too, so a slip here would otherwise leave them all true.
+  claim (result is none) == (@clause(fleet) is :exempt)
+  claim if @clause(fleet) is :general { result == @general }
+  claim if @clause(fleet) is :own(days) { result == days }
+
   match @clause(fleet) {
     :general => @general
     :own(days) => days

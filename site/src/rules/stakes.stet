@@ -6,9 +6,9 @@ import ./draft { Draft }
 import ./fleet { Fleet }
 import ./landing { Landing }
 import ./outcome { outcome }
-import ./season { Season, caught_by }
-import ./tally { closing_day, on_the_books }
-import ./treaty { bargain, has_stopped, is_late, is_open }
+import ./season { Season, caught_by, fleets_add_up }
+import ./tally { on_the_books, stricter_is_never_worse }
+import ./treaty { has_stopped, is_late, is_open }
 
 pub data Stake { unseen: Int = 0, reports: Int = 0, hurried: Int = 0, gives_up: Int = 0 }
 
@@ -21,8 +21,8 @@ pub fn stakes(archive: Archive, draft: Draft) -> Stakes {
   claim every at, fleet in Fleet.all {
     result.fleets[at].unseen == over.sum(it => unseen_at_closure(it, fleet))
       and result.fleets[at].gives_up == over.sum(it => given_up(it, draft, fleet))
-      and result.fleets[at].reports == over.sum(it => sent_by(fleet, it.landings).size)
-      and result.fleets[at].hurried == over.sum(it => missed(it, draft, fleet))
+      and result.fleets[at].reports == over.sum(it => sent(it.landings, fleet))
+      and result.fleets[at].hurried == over.sum(it => missed(it.landings, draft, fleet))
   }
 
   claim result.overall.unseen == result.fleets.sum(it => it.unseen)
@@ -41,60 +41,142 @@ pub fn stakes(archive: Archive, draft: Draft) -> Stakes {
   }
 
   var fleets = List.filled(Fleet.all.size, Stake {})
-  for season in archive.seasons {
+  for done, season in archive.seasons {
+    spec counted = archive.seasons[..done].filter(it => not is_open(it))
+
+    invariant fleets.size == Fleet.all.size
+    invariant every at, fleet in Fleet.all {
+      fleets[at].unseen == counted.sum(it => unseen_at_closure(it, fleet))
+    }
+
+    invariant every at, fleet in Fleet.all {
+      fleets[at].gives_up == counted.sum(it => given_up(it, draft, fleet))
+        and fleets[at].gives_up >= 0
+    }
+
+    invariant every at, fleet in Fleet.all {
+      fleets[at].reports == counted.sum(it => sent(it.landings, fleet))
+    }
+
+    invariant every at, fleet in Fleet.all {
+      fleets[at].hurried == counted.sum(it => missed(it.landings, draft, fleet))
+    }
+
+    invariant fleets.sum(it => it.gives_up)
+      == counted.sum(it => outcome(it, none).tonnes - outcome(it, draft).tonnes)
+
     if not has_stopped(season) { continue }
     found = season_stakes(season, draft)
-    fleets = List.filled_by(Fleet.all.size, at => total([fleets[at], found[at]]))
+    fleets = List.filled_by(Fleet.all.size, at => fleets[at].plus(found[at]))
   }
 
-  Stakes { overall: total(fleets), fleets }
+  var overall = Stake {}
+  for part in fleets { overall = overall.plus(part) }
+  Stakes { fleets, overall }
 }
 
 // For each fleet, how much more overshoot would remain if the draft exempted it.
 pub fn costs_of_exempting(archive: Archive, draft: Draft) -> List<Int> {
+  spec over = archive.seasons.filter(it => not is_open(it))
   claim result.size == Fleet.all.size
-  claim every at, fleet in Fleet.all {
-    result[at]
-      == bargain(archive, draft.with_clause(fleet, :exempt)).overshoot
-        - bargain(archive, draft).overshoot
-  }
+  claim every at, fleet in Fleet.all { result[at] == over.sum(it => cost(it, draft, fleet)) }
 
   // Letting a fleet off is never shown as helping.
-  claim every cost in result { cost >= 0 }
+  claim every at in 0..result.size { result[at] >= 0 }
 
-  remaining = bargain(archive, draft).overshoot
-  Fleet.all.map(fleet => bargain(archive, draft.with_clause(fleet, :exempt)).overshoot - remaining)
+  var costs = List.filled(Fleet.all.size, 0)
+  for done, season in archive.seasons {
+    spec counted = archive.seasons[..done].filter(it => not is_open(it))
+
+    invariant costs.size == Fleet.all.size
+    invariant every at, fleet in Fleet.all {
+      costs[at] == counted.sum(it => cost(it, draft, fleet)) and costs[at] >= 0
+    }
+
+    if not has_stopped(season) { continue }
+    found = season_costs(season, draft)
+    costs = List.filled_by(Fleet.all.size, at => costs[at] + found[at])
+  }
+
+  costs
 }
 
 // The figures in the words of the page, which are what the claims are measured by.
-spec fn sent_by(fleet: Fleet, landings: [Landing]) -> [Landing] {
-  landings.filter(it => it.fleet == fleet)
+spec fn sent(landings: [Landing], fleet: Fleet) -> Int { landings.count(it => it.fleet == fleet) }
+
+spec fn held_for(fleet: Fleet, landings: [Landing], day: Day) -> Int {
+  on_the_books(landings.filter(it => it.fleet == fleet), day, none)
 }
 
 spec fn unseen_at_closure(season: Season, fleet: Fleet) -> Int {
-  closed = closing_day(season, none) else season.terms.ends
-  caught_by(fleet, season.landings, closed)
-    - on_the_books(sent_by(fleet, season.landings), closed, none)
+  closed = outcome(season, none).closed else season.terms.ends
+  caught_by(fleet, season.landings, closed) - held_for(fleet, season.landings, closed)
 }
 
 spec fn given_up(season: Season, draft: Draft, fleet: Fleet) -> Int {
-  caught_by(fleet, season.landings, closing_day(season, none) else season.terms.ends)
-    - caught_by(fleet, season.landings, closing_day(season, draft) else season.terms.ends)
+  caught_by(fleet, season.landings, outcome(season, none).closed else season.terms.ends)
+    - caught_by(fleet, season.landings, outcome(season, draft).closed else season.terms.ends)
 }
 
-spec fn missed(season: Season, draft: Draft, fleet: Fleet) -> Int {
+spec fn missed(landings: [Landing], draft: Draft, fleet: Fleet) -> Int {
   days = draft.deadline(fleet) else return 0
-  season.landings.count(it => it.fleet == fleet and it.fished + days < it.report.received)
+  landings.count(it => it.fleet == fleet and it.fished + days < it.report.received)
+}
+
+spec fn cost(season: Season, draft: Draft, fleet: Fleet) -> Int {
+  outcome(season, draft.with_clause(fleet, :exempt)).overshoot - outcome(season, draft).overshoot
+}
+
+fn season_costs(season: Season, draft: Draft) -> List<Int> {
+  claim result.size == Fleet.all.size
+  claim every at, fleet in Fleet.all {
+    result[at] == cost(season, draft, fleet) and result[at] >= 0
+  }
+
+  replay = outcome(season, draft)
+  Fleet.all.map(fleet => {
+    looser = draft.with_clause(fleet, :exempt)
+    without = outcome(season, looser)
+    proof stricter_is_never_worse(season, draft, replay.closed, looser, without.closed)
+    without.overshoot - replay.overshoot
+  })
 }
 
 fn season_stakes(season: Season, draft: Draft) -> List<Stake> {
-  really = closing_day(season, none) else season.terms.ends
-  would = closing_day(season, draft) else season.terms.ends
-  Fleet.all.map(fleet => stake(season.landings, fleet, draft, really, would))
+  claim result.size == Fleet.all.size
+  claim every at, fleet in Fleet.all {
+    result[at].unseen == unseen_at_closure(season, fleet)
+      and result[at].gives_up == given_up(season, draft, fleet)
+      and result[at].reports == sent(season.landings, fleet)
+      and result[at].hurried == missed(season.landings, draft, fleet)
+      and result[at].gives_up >= 0
+  }
+
+  claim result.sum(it => it.gives_up)
+    == outcome(season, none).tonnes - outcome(season, draft).tonnes
+
+  (actual, replay) = (outcome(season, none), outcome(season, draft))
+  (really, would) = (actual.closed else season.terms.ends, replay.closed else season.terms.ends)
+  proof stricter_is_never_worse(season, draft, replay.closed, none, actual.closed)
+  found = Fleet.all.map(fleet => stake(season.landings, fleet, draft, really, would))
+  prove found.sum(it => it.gives_up)
+    == Fleet.all.sum(fleet => caught_by(fleet, season.landings, really))
+      - Fleet.all.sum(fleet => caught_by(fleet, season.landings, would))
+  proof fleets_add_up(season.landings, really)
+  proof fleets_add_up(season.landings, would)
+  found
 }
 
 // Fishing `really` stopped after one day, and `would` have after another.
 fn stake(landings: [Landing], fleet: Fleet, draft: Draft, really: Day, would: Day) -> Stake {
+  require would <= really
+
+  claim result.gives_up == caught_by(fleet, landings, really) - caught_by(fleet, landings, would)
+  claim result.gives_up >= 0
+  claim result.unseen == caught_by(fleet, landings, really) - held_for(fleet, landings, really)
+  claim result.reports == sent(landings, fleet)
+  claim result.hurried == missed(landings, draft, fleet)
+
   var found = Stake {}
   for landing in landings {
     if landing.fleet != fleet { continue }
@@ -108,11 +190,11 @@ fn stake(landings: [Landing], fleet: Fleet, draft: Draft, really: Day, would: Da
   found
 }
 
-fn total(parts: [Stake]) -> Stake {
+fn Stake.plus(self, other: Stake) -> Stake {
   Stake {
-    unseen: parts.sum(it => it.unseen),
-    reports: parts.sum(it => it.reports),
-    hurried: parts.sum(it => it.hurried),
-    gives_up: parts.sum(it => it.gives_up),
+    unseen: @unseen + other.unseen,
+    reports: @reports + other.reports,
+    hurried: @hurried + other.hurried,
+    gives_up: @gives_up + other.gives_up,
   }
 }

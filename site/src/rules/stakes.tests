@@ -1,6 +1,7 @@
 import ../model { Exceptions, exempt, fleet_figures }
 import ./samples { Known, Sample, ShortDraft, history_of, landed, small_season, within }
 import ./season { Terms }
+import ./treaty { bargain }
 
 fn archive_of(season: Season) -> Archive {
   var archive = Archive(season.known_on)

@@ -1,6 +1,6 @@
 // The officials' tally: the total that was on their books on each day. It's what closes a fishery.
 import ./calendar { Day }
-import ./draft { Draft }
+import ./draft { Clause, Draft }
 import ./fleet { Fleet }
 import ./landing { Landing, figures_stop_at }
 import ./running { Changes }
@@ -101,7 +101,7 @@ pub fn closing_day(season: Season, draft: Draft?) -> Day? {
 }
 
 // Every fleet that has a deadline in `loose` has one in `strict` that's no longer.
-pub spec fn is_as_strict(strict: Draft, loose: Draft?) -> Bool {
+spec fn is_as_strict(strict: Draft, loose: Draft?) -> Bool {
   every fleet: Fleet {
     if loose?.deadline(fleet) is some(longer) {
       strict.deadline(fleet) is some(days) and days <= longer
@@ -125,10 +125,38 @@ pub proof fn stricter_is_never_worse(
   claim caught(season.landings, strict_closure else season.terms.ends)
     <= caught(season.landings, loose_closure else season.terms.ends)
 
-  if loose_closure is some(closed) {
-    // On that day, each landing has at least as much on the books under the stricter draft.
-    sum_le(season.landings, it => booked(it, closed, loose), it => booked(it, closed, strict))
-  }
+  if loose_closure is some(closed) { stricter_books_more(season.landings, closed, strict, loose) }
+}
+
+// On any day, each landing has at least as much on the books under the stricter draft.
+proof fn stricter_books_more(landings: [Landing], day: Day, strict: Draft, loose: Draft?) {
+  require is_as_strict(strict, loose)
+
+  claim on_the_books(landings, day, loose) <= on_the_books(landings, day, strict)
+
+  sum_le(landings, it => booked(it, day, loose), it => booked(it, day, strict))
+}
+
+// Tightening one fleet's deadline, or ending its exemption, with the rest unchanged, never closes a
+// season later or lets more be caught.
+pub proof fn tightening_is_never_worse(
+  season: Season,
+  draft: Draft,
+  closure: Day?,
+  fleet: Fleet,
+  clause: Clause,
+  new_closure: Day?,
+) {
+  spec tightened = draft.with_clause(fleet, clause)
+
+  require tightened.deadline(fleet) is some(days) and days <= (draft.deadline(fleet) else days)
+  require closes_on(season, draft, closure) and closes_on(season, tightened, new_closure)
+
+  claim if closure is some(later) { new_closure is some(sooner) and sooner <= later }
+  claim caught(season.landings, new_closure else season.terms.ends)
+    <= caught(season.landings, closure else season.terms.ends)
+
+  stricter_is_never_worse(season, tightened, new_closure, draft, closure)
 }
 
 // A closure is never foreseen, and one that has happened is never moved by what arrives later.
