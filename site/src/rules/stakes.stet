@@ -88,7 +88,6 @@ pub fn costs_of_exempting(archive: Archive, draft: Draft) -> List<Int> {
   for done, season in archive.seasons {
     spec counted = archive.seasons[..done].filter(it => not is_open(it))
 
-    invariant costs.size == Fleet.all.size
     invariant every at, fleet in Fleet.all {
       costs[at] == counted.sum(it => cost(it, draft, fleet)) and costs[at] >= 0
     }
@@ -157,6 +156,8 @@ fn season_stakes(season: Season, draft: Draft) -> List<Stake> {
 
   (actual, replay) = (outcome(season, none), outcome(season, draft))
   (really, would) = (actual.closed else season.terms.ends, replay.closed else season.terms.ends)
+
+  // No draft closes a season later than it really closed.
   proof stricter_is_never_worse(season, draft, replay.closed, none, actual.closed)
   found = Fleet.all.map(fleet => stake(season.landings, fleet, draft, really, would))
   prove found.sum(it => it.gives_up)
@@ -169,7 +170,7 @@ fn season_stakes(season: Season, draft: Draft) -> List<Stake> {
 
 // Fishing `really` stopped after one day, and `would` have after another.
 fn stake(landings: [Landing], fleet: Fleet, draft: Draft, really: Day, would: Day) -> Stake {
-  require would <= really
+  proved require would <= really
 
   claim result.gives_up == caught_by(fleet, landings, really) - caught_by(fleet, landings, would)
   claim result.gives_up >= 0

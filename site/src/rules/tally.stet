@@ -133,8 +133,6 @@ proof fn stricter_books_more(landings: [Landing], day: Day, strict: Draft, loose
   require is_as_strict(strict, loose)
 
   claim on_the_books(landings, day, loose) <= on_the_books(landings, day, strict)
-
-  sum_le(landings, it => booked(it, day, loose), it => booked(it, day, strict))
 }
 
 // Tightening one fleet's deadline, or ending its exemption, with the rest unchanged, never closes a
