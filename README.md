@@ -2,7 +2,7 @@
 
 Five fleets share a fishing quota, and the fishery closes when the *reported* catch reaches it. This
 page invents twenty seasons of landings, reports and corrections, and measures how far late reports
-let the quota be overshot. It's for people who are arguing over a reporting deadline.
+let the quota be overshot. It's for people who are arguing over reporting deadlines.
 
 It's written in Stet, and runs in the browser with no server. Stet's pages are experimental, and
 this one has been tried only in Chromium.
@@ -18,9 +18,11 @@ this one has been tried only in Chromium.
   chart, or press Play. The hatched band is an estimate of what was still unreported.
 - **Date fished** picks the season, and how much of it the figures add up. You can also press a
   season in the strip to zoom into it.
-- **The deadline** replays the season as if no first report had taken longer, and shows when the
-  fishery would have closed. The last panel compares deadlines over all the seasons that had ended.
-- The address follows the view, so a link shows someone else the same thing.
+- **The draft** replays the season as if no first report had missed its fleet's deadline, and shows
+  when the fishery would have closed. Set its exceptions in the last panel, which compares deadlines
+  over all the seasons that had ended, and shows who hides the catch and who pays.
+- **A rival** is a draft that you've kept, to compare with the one that you're editing.
+- The address follows the view and both drafts, so a link shows someone else the same thing.
 
 ## The rules that it keeps
 
@@ -63,6 +65,9 @@ The brief left these open, and I decided them.
 - In a replay, every fleet that has a deadline meets it with the same first figure, corrections keep
   their dates, and boats fish as they did until the earlier closure.
 - A fleet's own deadline is an exception even while it equals the general one.
+- What stays in the sea can be more than the overshoot that's saved, if corrections take a replayed
+  season back under its quota. So "Gives up" needn't total the treaty's headline.
+- Before any season has ended, a rival can be kept, but only its terms are compared.
 - A season whose tally hasn't reached the quota by 31 December is over, and counts in the treaty's
   totals from then. Late reports can still take it over the quota.
 - The estimate has no error bars, and each fleet's is rounded before they're added. It runs low in
@@ -76,6 +81,9 @@ The brief left these open, and I decided them.
 | 1. Only reports received by then | The archive for a date has exactly those | That the page uses nothing else is tested |
 | 2. A correction replaces | In the catch and in the tally | What's drawn is tested |
 | 3. Fleets add up | For the catch and the estimate, on every day | What's drawn is tested |
+| 4. Tightening does no harm | For any season, draft and fleet | That the controls set the right fleet's terms is tested |
+| 5. What's given up adds up | Over the seasons that the treaty counts | What's shown is tested |
+| 6. Both drafts keep rule 1 | As for rule 1 | That the page replays both from that archive is tested |
 
 ### Proved
 
@@ -92,14 +100,20 @@ they stop there: no claim says what a view draws, or which values it passes to a
   with its true delay and its landing's true age. The arithmetic that follows is only tested.
 - Nothing is thought to be fished after the closure or the date known, or by a fleet that has never
   been heard from.
-- The closing day is the first on which the tally reaches the quota, with or without a deadline, and
-  is never after the date known. The overshoot is what was caught by then beyond the quota.
+- The closing day is the first on which the tally reaches the quota, with or without a draft, and is
+  never after the date known. The overshoot is what was caught by then beyond the quota.
 - The real closure is known from the day that it happens, and no later report moves it. A replayed
   one can still move.
 - The catch splits exactly into what was counted by closing day, the first reports that came after
   it, and the later corrections.
-- A stricter deadline never closes the fishery later, and never lets more be caught.
+- A replay holds each fleet to its own deadline, or to the general one, or to none if it's exempt.
+  Moving the general deadline leaves the exceptions alone, and so does changing another fleet's.
+- Tightening any fleet's deadline, or ending its exemption, never closes the fishery later, and never
+  lets more be caught. No draft does worse than what really happened.
 - The treaty's totals add up exactly the seasons that had closed or had reached their last day.
+- Over those seasons, each fleet's four figures are as they're defined above, and the totals are
+  their sums. What the fleets give up is exactly the real catch less the replayed one. "Gives up" and
+  "If exempt" are never negative, and an exempt fleet has no reports hurried.
 - The latest letters had all been received, are about fishing up to the date asked for, and come
   newest first. Each was really sent, the list is as full as it can be, and none that's left out is
   newer than one that's shown.
@@ -114,10 +128,15 @@ they stop there: no claim says what a view draws, or which values it passes to a
 ### Only tested
 
 - **That the whole page keeps rule 1.** site/src/records.tests gives the page histories that agree up
-  to a date and then part, and compares all its words, shapes and positions. It tries six dates.
+  to a date and then part, and compares all its words, shapes and positions. It tries six dates,
+  and two with exceptions and a rival.
 - **What the page shows.** Page tests read back its figures, its tables and each day of the season's
   chart, and compare them with a slow model, site/src/model.tests. They also cover seasons that never
   close, dragging, touch, playing, damaged links, sorting by date and keeping the focus in sight.
+- **The rival and the links.** That covers keeping, swapping and dropping a rival, the differences
+  and percentages, clearing the exceptions, and that any two drafts are read back from their address.
+- **That it fits a phone and works by keyboard,** and that the "Closed" and "Quota" labels are clear.
+  The fleets' colors were only checked by eye.
 - **That a replay is marked while later reports can still move it.**
 - **The estimate's size, and the usual delay.** They're compared with that model and with cases
   worked out by hand. On the closing days of three invented histories, leaving out their first
@@ -130,11 +149,13 @@ they stop there: no claim says what a view draws, or which values it passes to a
 
 | In site/src | |
 |-|-|
-| rules/ | Landings, seasons, closures and the estimate, with no vars or views |
+| rules/ | Landings, seasons, drafts, closures and the estimate, with no vars or views |
 | desk.stet, bookmark.stet | The page's state, and its address |
 | records.stet | Where the whole history comes from, and how a test puts its own in that place |
 | views/ | Each part of the page, with its styles and tests |
 
 It uses Stet's look, icons and data tables. It leaves out extra/zoomable, which magnifies a picture,
 since zooming here redraws one season with its own axes. It also leaves out widgets/range_slider,
-whose thumbs can't pass each other, as these two cursors have to.
+whose thumbs can't pass each other, as these two cursors have to. A fleet's deadline is the browser's
+own select, and not widgets/combobox or widgets/menus, since its options are plain words and a phone
+has its own picker for those.
