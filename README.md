@@ -12,6 +12,14 @@ this one has been tried only in Chromium.
     stet prove          # proves the claims
     stet release        # writes the site to site/dist
 
+## A question for the owner
+
+**Should rule 4 hold when deadlines cover corrections?** Some corrections go down, so owning up
+sooner can lower the tally. Going by that tally alone, history 1's 2007 season would close on 19 Jun
+under 7 days, but on 18 Jun if Norvik were exempt. I kept rule 4: such a season closes on the day
+that the looser draft would close it, though its own tally is still a little short. No other closure
+is touched. Over history 1, 7 days then leave 14,317 t of overshoot, and not 14,386 t.
+
 ## Using it
 
 - **Date known** says which reports officials had. Slide it, type it, drag across the season's
@@ -34,6 +42,7 @@ this one has been tried only in Chromium.
    season later or lets more be caught.
 5. What the fleets give up adds up exactly to the catch that stays in the sea.
 6. The draft and its rival both keep rule 1.
+7. A landing counts once in any tally, however often it's corrected.
 
 The owner has settled these.
 
@@ -45,6 +54,14 @@ The owner has settled these.
 - A draft has a general deadline. Each fleet follows it, has its own of 0 to 90 days, or is exempt
   and reports as it really did. Those exceptions stay when the general deadline, a date or the
   history changes. Every replay follows the draft, and "None" is what really happened.
+- A draft's deadlines can **cover corrections**, which they don't at first. From a landing's deadline
+  on, the replay's tally then has its corrected weight, which is the newest figure received by the
+  date known. Before the deadline it counts as it really did, and so do all of an exempt fleet's.
+  "None", "Unseen at closure", "Reports hurried" and the chart of delays don't depend on this.
+  Clearing the exceptions leaves it alone, as does a change of date or history.
+- A draft that covers corrections says so wherever its exceptions are named. If either draft does,
+  the comparison has a line for it, and a season's replay says that corrections still to come may
+  move the closure. That warning is gone on 31 December of the year after the season.
 - Over the seasons that the treaty counts, each fleet has four figures. **Unseen at closure** is its
   catch, less what the tally held for it on the real closing day, or on 31 December if there was
   none. **Reports hurried** are its first reports that missed its deadline. It **gives up** what it
@@ -53,7 +70,9 @@ The owner has settled these.
 - The rival is a copy of a draft, which editing leaves alone. A difference is draft less rival.
 - A link has parts such as `meridian=14`, `skerry=exempt`, `rival=7` and `rival-meridian=30`. A fleet
   whose part is missing or unreadable follows the general deadline, and a number out of range
-  becomes the nearest in range. Without a readable `rival` there's no rival.
+  becomes the nearest in range. Without a readable `rival` there's no rival. A draft covers
+  corrections only with `corrections=yes` or `rival-corrections=yes`, and otherwise writes no such part.
+- On a phone, the table of seasons shows "Would close" and "Would overshoot" without scrolling sideways.
 
 The brief left these open, and I decided them.
 
@@ -62,8 +81,11 @@ The brief left these open, and I decided them.
 - Rule 1 covers the overshoot and the replay too, so there's no overlay of how things turned out.
   For hindsight, move the date known forward. Until then, a replay lacks the reports that are still
   out. The season's panel and the treaty's both say so, for as long as the estimate is above zero.
-- In a replay, every fleet that has a deadline meets it with the same first figure, corrections keep
-  their dates, and boats fish as they did until the earlier closure.
+- In a replay, boats fish as they did until the earlier closure. Unless the draft covers corrections,
+  every fleet that has a deadline meets it with the same first figure, and corrections keep their dates.
+- A draft that covers corrections closes a season on the first day that its own tally, or a looser
+  draft's, reaches the quota. A looser draft covers them too, and gives some fleets longer or exempts
+  them. Ticking the box isn't a tightening, and can close a season later than leaving it unticked.
 - A fleet's own deadline is an exception even while it equals the general one.
 - What stays in the sea can be more than the overshoot that's saved, if corrections take a replayed
   season back under its quota. So "Gives up" needn't total the treaty's headline.
