@@ -84,16 +84,19 @@ pub fn allowed(fleet: Fleet, deadline: Int, except: Exceptions) -> Int {
 }
 
 // Adds up every report that had been received by the date known, and would have been in by `today`.
+// If the deadline `covers` corrections, one that's due has its newest figure.
 pub fn counted(
   season: Season,
   today: Int,
   known: Int,
   deadline: Int = 9999,
   except: Exceptions = [],
+  covers: Bool = false,
 ) -> Int {
   season.landings.sum(it => {
     is_due =
       today - it.fished >= allowed(it.fleet, deadline, except) and it.report.received <= known
+    if is_due and covers { return weight(it, known) }
     weight(it, if is_due { max(today, it.report.received) } else { today })
   })
 }

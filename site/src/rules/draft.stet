@@ -8,8 +8,12 @@ pub type Deadline = Int where it >= 0
 pub type Clause = general | own(Deadline) | exempt
 
 // Where a draft is optional, none means as things happened. `clauses` is in the order of
-// `Fleet.all`.
-pub data Draft { general: Deadline, clauses: [Clause; Fleet.all.size] = [:general; Fleet.all.size] }
+// `Fleet.all`. If it covers corrections, a fleet must own up to a landing's full weight in time.
+pub data Draft {
+  general: Deadline,
+  clauses: [Clause; Fleet.all.size] = [:general; Fleet.all.size],
+  covers_corrections: Bool = false,
+}
 
 pub fn Draft.clause(self, fleet: Fleet) -> Clause { @clauses[Int(fleet)] }
 
@@ -31,6 +35,7 @@ pub fn Draft.has_exceptions(self) -> Bool { @clauses.any(clause => clause != :ge
 
 pub fn Draft.with_clause(self, fleet: Fleet, clause: Clause) -> Draft {
   claim result.clause(fleet) == clause and result.general == @general
+  claim result.covers_corrections == @covers_corrections
   claim every other: Fleet { other == fleet or result.clause(other) == @clause(other) }
 
   var changed = self
@@ -39,7 +44,7 @@ pub fn Draft.with_clause(self, fleet: Fleet, clause: Clause) -> Draft {
 }
 
 pub fn Draft.with_general(self, days: Deadline) -> Draft {
-  claim result.general == days
+  claim result.general == days and result.covers_corrections == @covers_corrections
   claim every fleet: Fleet { result.clause(fleet) == @clause(fleet) }
 
   // It moves the deadline of just the fleets that follow it.

@@ -1,6 +1,7 @@
 // Seasons for the tests of the rules: one that's small enough to work out by hand, and any number
 // that are generated.
 import ../bookmark { last_history }
+import ../model { Exceptions, exempt }
 import ./archive { Archive }
 import ./draft { Draft }
 import ./fleet { Fleet }
@@ -52,12 +53,15 @@ pub fn season_of(samples: [Sample], year: Int = 1970) -> Season {
 // A draft with no exceptions.
 pub fn within(days: Int) -> Draft { Draft { general: days } }
 
+// The same, but it covers corrections.
+pub fn in_full_within(days: Int) -> Draft { Draft { general: days, covers_corrections: true } }
+
 // A draft whose deadlines are short enough to matter to those seasons.
 pub type ShortClause = general | own(Few) | exempt
 pub data ShortDraft { general: Few, clauses: [ShortClause; 5] }
 
-pub fn ShortDraft.draft(self) -> Draft {
-  var draft = within(@general)
+pub fn ShortDraft.draft(self, covers: Bool = false) -> Draft {
+  var draft = Draft { general: @general, covers_corrections: covers }
   for at, fleet in Fleet.all {
     match @clauses[at] {
       :general => {}
@@ -67,6 +71,17 @@ pub fn ShortDraft.draft(self) -> Draft {
   }
 
   draft
+}
+
+// Its exceptions, as the slow model takes them.
+pub fn ShortDraft.exceptions(self) -> Exceptions {
+  var except: Exceptions = []
+  for at, fleet in Fleet.all {
+    if @clauses[at] is :own(days) { except.push((fleet, days)) }
+    if @clauses[at] is :exempt { except.push((fleet, exempt)) }
+  }
+
+  except
 }
 
 // Four seasons in a row, from 1970 to 1973, which is one more than delays are learned from.

@@ -1,4 +1,4 @@
-import ../model { Exceptions, exempt, fleet_figures }
+import ../model { fleet_figures }
 import ./samples { Known, Sample, ShortDraft, history_of, landed, small_season, within }
 import ./season { Terms }
 import ./treaty { bargain }
@@ -72,18 +72,12 @@ test "each fleet's figures are the slow model's" (
   known: Known,
   terms: ShortDraft,
 ) {
-  var except: Exceptions = []
-  for at, fleet in Fleet.all {
-    if terms.clauses[at] is :own(days) { except.push((fleet, days)) }
-    if terms.clauses[at] is :exempt { except.push((fleet, exempt)) }
-  }
-
   history = history_of(samples)
   archive = history.as_of(known)
   (found, costs) =
     (stakes(archive, terms.draft()).fleets, costs_of_exempting(archive, terms.draft()))
   for at, fleet in Fleet.all {
     expect [found[at].unseen, found[at].hurried, found[at].gives_up, costs[at]]
-      == fleet_figures(history.seasons, known, fleet, terms.general, except)
+      == fleet_figures(history.seasons, known, fleet, terms.general, terms.exceptions())
   }
 }

@@ -2,27 +2,27 @@
 import ./calendar { Day }
 import ./draft { Clause, Draft }
 import ./fleet { Fleet }
-import ./landing { Landing, figures_stop_at }
+import ./landing { Figure, Landing, figures_stop_at }
 import ./running { Changes }
 import ./season { Season, Terms, caught }
 
-// A deadline brings a slow report forward. It changes neither its figure nor its corrections.
-fn arrival(landing: Landing, draft: Draft?) -> Day {
-  if draft?.deadline(landing.fleet) is some(days) and days < landing.delay() {
+pub fn covers_corrections(draft: Draft?) -> Bool { draft?.covers_corrections else false }
+
+// A deadline brings a slow figure forward, and doesn't change it.
+fn arrival(landing: Landing, figure: Figure, draft: Draft?) -> Day {
+  if draft?.deadline(landing.fleet) is some(days) and days < figure.received - landing.fished {
     return landing.fished + days
   }
 
-  landing.report.received
+  figure.received
 }
 
 // This says the same as `arrival` in a treaty's words, and is what the claims are measured by.
 pub spec fn booked(landing: Landing, day: Day, draft: Draft?) -> Int {
+  is_due = draft?.deadline(landing.fleet) is some(days) and landing.fished + days <= day
+  if is_due and covers_corrections(draft) { return landing.tonnes() }
   if landing.report.received <= day { return landing.tonnes_on(day) }
-  if draft?.deadline(landing.fleet) is some(days) and landing.fished + days <= day {
-    landing.report.tonnes
-  } else {
-    0
-  }
+  if is_due { landing.report.tonnes } else { 0 }
 }
 
 pub spec fn on_the_books(landings: [Landing], day: Day, draft: Draft?) -> Int {
@@ -59,7 +59,8 @@ fn enter(edit changes: Changes, terms: Terms, landing: Landing, draft: Draft?) {
   }
 
   opens = terms.opens
-  changes.add(arrival(landing, draft) - opens, landing.report.tonnes)
+  is_covered = covers_corrections(draft)
+  changes.add(arrival(landing, landing.report, draft) - opens, landing.report.tonnes)
   var standing = landing.report
   for at, correction in landing.corrections {
     invariant standing == (if at == 0 { landing.report } else { landing.corrections[at - 1] })
@@ -74,7 +75,8 @@ fn enter(edit changes: Changes, terms: Terms, landing: Landing, draft: Draft?) {
         })
     }
 
-    changes.add(correction.received - opens, correction.tonnes - standing.tonnes)
+    arrives = if is_covered { arrival(landing, correction, draft) } else { correction.received }
+    changes.add(arrives - opens, correction.tonnes - standing.tonnes)
     standing = correction
   }
 }

@@ -1,5 +1,8 @@
+import ../model { counted }
 import ./draft { Clause }
-import ./samples { Few, Sample, ShortDraft, landed, season_of, small_season, within }
+import ./samples {
+  Few, Sample, ShortDraft, in_full_within, landed, season_of, small_season, within,
+}
 import ./season { Terms }
 
 test "the tally follows the day of each report, and not the day of fishing" {
@@ -65,4 +68,33 @@ test "tightening one fleet's deadline, or ending its exemption, never closes a s
     clause => closing_day(season, terms.draft().with_clause(fleet, clause)) else 999
   )
   expect closures == closures.sorted()
+}
+
+test "a deadline that covers corrections books the newest figure once, from that day on" {
+  var season = Season(Terms { year: 1970, opens: 0, ends: 7, quota: 100 }, 50)
+  season.add(landed(:calder, 1, [(2, 10), (4, 30), (6, 20), (40, 25)]))
+  expect tally(season, in_full_within(0)) == [0, 25, 25, 25, 25, 25, 25, 25]
+  expect tally(season, in_full_within(4)) == [0, 0, 10, 10, 30, 25, 25, 25]
+  expect tally(season.as_of(39), in_full_within(2)) == [0, 0, 10, 20, 20, 20, 20, 20]
+  expect tally(season, in_full_within(0).with_clause(:calder, :exempt))
+    == [0, 0, 10, 10, 30, 30, 20, 20]
+}
+
+test "each day's tally under a draft is the slow model's" (
+  samples: List<Sample>,
+  terms: ShortDraft,
+  covers: Bool,
+  wait: Few,
+) {
+  (season, known) = (season_of(samples), 105 + 3 * wait)
+  for day, total in tally(season.as_of(known), terms.draft(covers: covers))[..min(20, known - 99)] {
+    expect total == counted(
+      season,
+      100 + day,
+      known,
+      deadline: terms.general,
+      except: terms.exceptions(),
+      covers: covers,
+    )
+  }
 }
