@@ -2,11 +2,10 @@
 import time
 import web
 import ./rules/calendar { Day, date_of, day_of }
-import ./rules/draft { Clause, Draft }
+import ./rules/draft { Clause, Draft, longest_deadline }
 import ./rules/fleet { Fleet }
 import ./rules/invent { first_day, last_day, last_fishing_day }
 
-pub const longest_deadline = 90
 pub const last_history = 9999
 
 // The page opens three weeks after a closure, while the late reports are still coming in.

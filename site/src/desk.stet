@@ -1,10 +1,10 @@
 // The page's state: two cursors, a draft of the treaty and any rival, and what was known where the
 // cursors stand.
 import router
-import ./bookmark { Bookmark, last_history, longest_deadline }
+import ./bookmark { Bookmark, last_history }
 import ./records { whole_history }
 import ./rules/calendar { Day, day_of, year_of }
-import ./rules/draft { Clause, Draft }
+import ./rules/draft { Clause, Draft, longest_deadline }
 import ./rules/fleet { Fleet }
 import ./rules/invent { first_day, last_day, last_fishing_day }
 

@@ -101,19 +101,50 @@ pub fn counted(
   })
 }
 
-// Walks through the season a day at a time.
-pub fn closure(season: Season, known: Int, deadline: Int = 9999, except: Exceptions = []) -> Int? {
-  for today in season.terms.opens..=min(season.terms.ends, known) {
-    if counted(season, today, known, deadline: deadline, except: except) >= season.terms.quota {
-      return today
+// The most that's counted on a day if corrections are covered, and each fleet may be given longer.
+fn most_counted(season: Season, today: Int, known: Int, deadline: Int, except: Exceptions) -> Int {
+  really = counted(season, today, known)
+  really + Fleet.all.sum(fleet => {
+    // A deadline that's longer than the season so far is the same as none.
+    var most = really
+    for days in allowed(fleet, deadline, except)..=min(90, today - season.terms.opens) {
+      most = max(most, counted(season, today, known, except: [(fleet, days)], covers: true))
     }
+
+    most - really
+  })
+}
+
+// Walks through the season a day at a time.
+pub fn closure(
+  season: Season,
+  known: Int,
+  deadline: Int = 9999,
+  except: Exceptions = [],
+  covers: Bool = false,
+) -> Int? {
+  for today in season.terms.opens..=min(season.terms.ends, known) {
+    total = if covers {
+      most_counted(season, today, known, deadline, except)
+    } else {
+      counted(season, today, known, deadline: deadline, except: except)
+    }
+
+    if total >= season.terms.quota { return today }
   }
 
   none
 }
 
-pub fn overshoot(season: Season, known: Int, deadline: Int = 9999, except: Exceptions = []) -> Int {
-  last_day = closure(season, known, deadline: deadline, except: except) else season.terms.ends
+pub fn overshoot(
+  season: Season,
+  known: Int,
+  deadline: Int = 9999,
+  except: Exceptions = [],
+  covers: Bool = false,
+) -> Int {
+  last_day = closure(season, known, deadline: deadline, except: except, covers: covers)
+    else season.terms.ends
   max(reported(season, last_day, known) - season.terms.quota, 0)
 }
 
@@ -125,12 +156,14 @@ pub fn fleet_figures(
   fleet: Fleet,
   deadline: Int,
   except: Exceptions,
+  covers: Bool,
 ) -> List<Int> {
   var unseen = 0, hurried = 0, given_up = 0, if_exempt = 0
   for season in history {
     closed = closure(season, known) else season.terms.ends
     if known < closed { continue }
-    would_close = closure(season, known, deadline: deadline, except: except) else season.terms.ends
+    would_close = closure(season, known, deadline: deadline, except: except, covers: covers)
+      else season.terms.ends
     caught = reported(season, closed, known, fleet: fleet)
     unseen += caught - reported(season, closed, closed, fleet: fleet)
     given_up += caught - reported(season, would_close, known, fleet: fleet)
@@ -139,8 +172,13 @@ pub fn fleet_figures(
         and it.fished + allowed(fleet, deadline, except) < it.report.received <= known
     })
 
-    if_exempt += overshoot(season, known, deadline: deadline, except: except + [(fleet, exempt)])
-      - overshoot(season, known, deadline: deadline, except: except)
+    if_exempt += overshoot(
+      season,
+      known,
+      deadline: deadline,
+      except: except + [(fleet, exempt)],
+      covers: covers,
+    ) - overshoot(season, known, deadline: deadline, except: except, covers: covers)
   }
 
   [unseen, hurried, given_up, if_exempt]

@@ -1,8 +1,10 @@
 // A draft of the treaty: how soon each fleet would have to report.
 import ./fleet { Fleet }
 
+pub const longest_deadline = 90
+
 // The most days that a first report may take.
-pub type Deadline = Int where it >= 0
+pub type Deadline = Int where 0 <= it <= longest_deadline
 
 // What a draft says of one fleet. Anything but `general` is an exception.
 pub type Clause = general | own(Deadline) | exempt

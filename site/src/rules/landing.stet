@@ -37,6 +37,13 @@ pub fn Landing.latest(self) -> Figure { @corrections.last() else @report }
 
 pub fn Landing.tonnes(self) -> Tonnes { @latest().tonnes }
 
+// The highest figure that was ever sent in.
+pub fn Landing.heaviest(self) -> Tonnes {
+  var most = @report.tonnes
+  for correction in @corrections { most = max(most, correction.tonnes) }
+  most
+}
+
 // How many days the first report took.
 pub fn Landing.delay(self) -> Int { @report.received - @fished }
 

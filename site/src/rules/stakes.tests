@@ -58,8 +58,9 @@ test "the fleets' figures add up to the treaty's" (
   samples: [List<Sample>; 4],
   known: Known,
   terms: ShortDraft,
+  covers: Bool,
 ) {
-  (archive, draft) = (history_of(samples).as_of(known), terms.draft())
+  (archive, draft) = (history_of(samples).as_of(known), terms.draft(covers: covers))
   (overall, whole) = (stakes(archive, draft).overall, bargain(archive, draft))
   expect (overall.reports, overall.hurried) == (whole.reports, whole.hurried)
   expect overall.gives_up == archive.seasons
@@ -71,13 +72,13 @@ test "each fleet's figures are the slow model's" (
   samples: [List<Sample>; 4],
   known: Known,
   terms: ShortDraft,
+  covers: Bool,
 ) {
   history = history_of(samples)
-  archive = history.as_of(known)
-  (found, costs) =
-    (stakes(archive, terms.draft()).fleets, costs_of_exempting(archive, terms.draft()))
+  (archive, draft) = (history.as_of(known), terms.draft(covers: covers))
+  (found, costs) = (stakes(archive, draft).fleets, costs_of_exempting(archive, draft))
   for at, fleet in Fleet.all {
     expect [found[at].unseen, found[at].hurried, found[at].gives_up, costs[at]]
-      == fleet_figures(history.seasons, known, fleet, terms.general, terms.exceptions())
+      == fleet_figures(history.seasons, known, fleet, terms.general, terms.exceptions(), covers)
   }
 }

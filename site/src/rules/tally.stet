@@ -3,6 +3,7 @@ import ./calendar { Day }
 import ./draft { Clause, Draft }
 import ./fleet { Fleet }
 import ./landing { Figure, Landing, figures_stop_at }
+import ./looser { fullest, written_down }
 import ./running { Changes }
 import ./season { Season, Terms, caught }
 
@@ -81,29 +82,54 @@ fn enter(edit changes: Changes, terms: Terms, landing: Landing, draft: Draft?) {
   }
 }
 
+// A draft that covers corrections also goes by the tally of any that's looser, since owning up to a
+// lower weight mustn't keep a fishery open for longer.
+spec fn has_reached_quota(season: Season, day: Day, draft: Draft?) -> Bool {
+  if on_the_books(season.landings, day, draft) >= season.terms.quota { return true }
+  draft is some(strict) and strict.covers_corrections and any looser: Draft {
+    is_as_strict(strict, looser)
+      and on_the_books(season.landings, day, looser) >= season.terms.quota
+  }
+}
+
 // The fishery closes at the end of the first day on which the tally reaches the quota. It stays
 // closed, even if a correction then takes the tally back below it.
 pub spec fn closes_on(season: Season, draft: Draft?, closed: Day?) -> Bool {
   terms = season.terms
   was_under = every day in terms.opens..(closed else terms.ends + 1) {
-    on_the_books(season.landings, day, draft) < terms.quota
+    not has_reached_quota(season, day, draft)
   }
 
   last = closed else return was_under
-  was_under
-    and terms.opens <= last <= terms.ends
-    and on_the_books(season.landings, last, draft) >= terms.quota
+  was_under and terms.opens <= last <= terms.ends and has_reached_quota(season, last, draft)
 }
 
 pub fn closing_day(season: Season, draft: Draft?) -> Day? {
   claim closes_on(season, draft, result)
   claim if result is some(closed) { closed <= season.known_on }
 
-  season.terms.opens + try tally(season, draft).find_where(total => total >= season.terms.quota)
+  (opens, quota, totals) = (season.terms.opens, season.terms.quota, tally(season, draft))
+  if draft is some(strict) and strict.covers_corrections {
+    // Trying the looser drafts on every day would be too slow to follow a cursor.
+    near = quota - written_down(season.landings)
+    for at in 0..season.days_so_far() {
+      if totals[at] < near { continue }
+      if totals[at] >= quota
+          or tally(season, fullest(season.landings, opens + at, strict))[at] >= quota {
+        return opens + at
+      }
+    }
+
+    return none
+  }
+
+  opens + try totals.find_where(total => total >= quota)
 }
 
-// Every fleet that has a deadline in `loose` has one in `strict` that's no longer.
-spec fn is_as_strict(strict: Draft, loose: Draft?) -> Bool {
+// Both cover corrections or neither does, and every fleet that has a deadline in `loose` has one in
+// `strict` that's no longer.
+pub spec fn is_as_strict(strict: Draft, loose: Draft?) -> Bool {
+  if loose is some(other) and other.covers_corrections != strict.covers_corrections { return false }
   every fleet: Fleet {
     if loose?.deadline(fleet) is some(longer) {
       strict.deadline(fleet) is some(days) and days <= longer

@@ -1,4 +1,4 @@
-import ../model { counted }
+import ../model { closure, counted }
 import ./draft { Clause }
 import ./samples {
   Few, Sample, ShortDraft, in_full_within, landed, season_of, small_season, within,
@@ -62,10 +62,11 @@ test "tightening one fleet's deadline, or ending its exemption, never closes a s
   days: Few,
   slack: Few,
   wait: Few,
+  covers: Bool,
 ) {
   season = season_of(samples).as_of(110 + 2 * wait)
   closures = [Clause.own(days), :own(days + slack), :exempt].map(
-    clause => closing_day(season, terms.draft().with_clause(fleet, clause)) else 999
+    clause => closing_day(season, terms.draft(covers: covers).with_clause(fleet, clause)) else 999
   )
   expect closures == closures.sorted()
 }
@@ -97,4 +98,41 @@ test "each day's tally under a draft is the slow model's" (
       covers: covers,
     )
   }
+}
+
+test "owning up to a lower weight doesn't keep open a season that really closed" {
+  var season = Season(Terms { year: 1970, opens: 0, ends: 9, quota: 25 }, 9)
+  season.add(landed(:norvik, 0, [(0, 12)]))
+  season.add(landed(:calder, 0, [(0, 13), (1, 0)]))
+  expect tally(season, in_full_within(0))[0] == 12
+  expect closing_day(season, none) == 0 and closing_day(season, in_full_within(0)) == 0
+}
+
+test "a season closes when a looser deadline would close it, even one that's between the extremes" {
+  var season = Season(Terms { year: 1970, opens: 0, ends: 9, quota: 100 }, 50)
+  season.add(landed(:norvik, 1, [(20, 50)]))
+  season.add(landed(:norvik, 4, [(5, 50), (30, 40)]))
+  season.add(landed(:skerry, 8, [(8, 60)]))
+
+  // With 2 to 4 days, day 5 has the first landing, and the second before it's written down.
+  closures = [0, 1, 2, 4, 5].map(days => closing_day(season, in_full_within(days)) else 0)
+  expect closures == [5, 5, 5, 5, 6]
+  expect tally(season, in_full_within(1))[5] == 90
+}
+
+test "a lower weight does delay a closure that no looser draft would bring sooner" {
+  var season = Season(Terms { year: 1970, opens: 0, ends: 9, quota: 100 }, 50)
+  season.add(landed(:norvik, 1, [(20, 100), (30, 90)]))
+  season.add(landed(:skerry, 6, [(6, 10)]))
+  expect closing_day(season, within(0)) == 1 and closing_day(season, in_full_within(0)) == 6
+}
+
+test "a closure under a draft that covers corrections is the slow model's" (
+  samples: List<Sample>,
+  terms: ShortDraft,
+  wait: Few,
+) {
+  (season, known) = (season_of(samples), 105 + 3 * wait)
+  expect closing_day(season.as_of(known), terms.draft(covers: true))
+    == closure(season, known, deadline: terms.general, except: terms.exceptions(), covers: true)
 }

@@ -1,7 +1,7 @@
 // A draft's exceptions: how they're set, and how they're named beside a replay.
-import ../bookmark { clause_part, longest_deadline, read_clause }
+import ../bookmark { clause_part, read_clause }
 import ../desk
-import ../rules/draft { Draft }
+import ../rules/draft { Draft, longest_deadline }
 import ../rules/fleet { Fleet }
 import ./words { days }
 

@@ -1,8 +1,7 @@
 // The general deadline, and what the draft and any rival would have done to a season.
-import ../bookmark { longest_deadline }
 import ../desk
 import ../rules/calendar { short_date }
-import ../rules/draft { Draft }
+import ../rules/draft { Draft, longest_deadline }
 import ../rules/outcome { Outcome, outcome }
 import ../rules/season { Season }
 import ../rules/treaty { has_stopped }
