@@ -1,5 +1,7 @@
 import test_tabs { css, open_tab }
-import ./model { day, heights, is_across, last_point, over_without_closing, reported, whole_season }
+import ./model {
+  day, heights, is_across, last_point, over_without_closing, reported, the_box, whole_season,
+}
 
 with test_tabs
 
@@ -95,12 +97,14 @@ test "a draft can be kept, changed and swapped by the keyboard alone" {
   set_time_limit(120s)
   tab = open_tab("/?known=2006-02-05&fished=2006-02-05")
   tab.press_in("Keep the draft as the rival", "enter")
+  for key in ["shift+tab", "space"] { tab.press(key) }
+  expect tab.is_checked(the_box)
   for key in ["shift+tab", "shift+tab", "down", "shift+tab", "down", "down", "down"] {
     tab.press(key)
   }
 
   expect tab.texts(css(".proposal .exceptions")) == ["Exceptions: Norvik 1 day, Skerry exempt"]
-  for key in ["tab", "tab", "tab", "tab", "enter"] { tab.press(key) }
+  for key in ["tab", "tab", "tab", "tab", "tab", "enter"] { tab.press(key) }
   expect tab.count(css(".proposal .exceptions")) == 0
   expect tab.has_text(css(".under-rival"), "Exceptions: Norvik 1 day, Skerry exempt")
 }

@@ -34,7 +34,7 @@ pub fn read(part: fn(Str) -> Text?) -> Bookmark {
 fn read_day(text: Text?) -> Day? { time.Date.parse(try text)?.day_number() }
 
 fn read_draft(general: Int, prefix: Str, part: fn(Str) -> Text?) -> Draft {
-  var draft = Draft { general }
+  var draft = Draft { general, covers_corrections: part("{prefix}corrections") == "yes" }
   for fleet in Fleet.all {
     draft = draft.with_clause(fleet, read_clause(part("{prefix}{fleet.name}") else ""))
   }
@@ -80,5 +80,6 @@ fn with_draft(start: Href, name: Str, prefix: Str, draft: Draft) -> Href {
       web.with_query_param(address, "{prefix}{fleet.name}", clause_part(draft.clause(fleet)))
   }
 
-  address
+  covers: Text? = if draft.covers_corrections { "yes" } else { none }
+  web.with_query_param(address, "{prefix}corrections", covers)
 }

@@ -69,8 +69,13 @@ test read_clause {
 test "any draft and rival are read back from their address" (
   terms: ShortDraft,
   other: ShortDraft?,
+  covers: (Bool, Bool),
 ) {
-  bookmark = Bookmark { draft: terms.draft(), rival: other?.draft() }
+  bookmark = Bookmark {
+    draft: terms.draft(covers: covers.0),
+    rival: other?.draft(covers: covers.1),
+  }
+
   expect read_address(bookmark.address()) == bookmark
 }
 
@@ -93,4 +98,24 @@ test "a rival has its own parts, and there's none without a readable general dea
   for part in ["", "&rival=", "&rival=soon", "&rival=exempt"] {
     expect read_address("?rival-skerry=3{part}") == Bookmark {}
   }
+}
+
+test "only a yes covers corrections, and a draft that doesn't writes no such part" {
+  bookmark = read_address("?rival=3&corrections={each("1", "no", "YES", "")}&rival-corrections=yes")
+  expect bookmark.draft == Draft { general: 7 }
+  expect bookmark.rival == Draft { general: 3, covers_corrections: true }
+  expect bookmark.address().ends_with("&deadline=7&rival=3&rival-corrections=yes")
+  expect read_address("?rival-corrections=yes") == Bookmark {}
+}
+
+test "covering corrections outlasts the deadlines, the dates and the history" {
+  tab = open_tab("/?corrections=yes")
+  tab.type("Reporting deadline", "21")
+  tab.type("Skerry's deadline", "Exempt")
+  tab.type("Date known", "2013-01-01")
+  tab.click("Zoom into 2012")
+  tab.click("Invent another history")
+  wait(1s)
+  expect tab.address()
+    == "/?history=2&known=2013-01-01&fished=2012-12-31&deadline=21&skerry=exempt&corrections=yes"
 }

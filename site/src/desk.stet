@@ -46,7 +46,13 @@ pub fn set_deadline(days: Int) {
 
 pub fn set_clause(fleet: Fleet, clause: Clause) { @draft = @draft.with_clause(fleet, clause) }
 
-pub fn clear_exceptions() { @draft = Draft { general: @draft.general } }
+pub fn clear_exceptions() {
+  @draft = Draft { general: @draft.general, covers_corrections: @draft.covers_corrections }
+}
+
+pub fn set_covers_corrections(covers_corrections: Bool) {
+  @draft = Draft { ..@draft, covers_corrections }
+}
 
 pub fn keep_as_rival() { @rival = @draft }
 

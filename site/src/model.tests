@@ -21,6 +21,9 @@ pub const under_without_closing = 4141
 // Where most of the cases of drafts begin. The 20 seasons really overshot by 75,551 t.
 pub const in_hindsight = "/?history=1&known=2026-12-31&fished=2021-07-24"
 
+// The label of the draft's checkbox.
+pub const the_box = "Deadlines cover corrections"
+
 pub fn weight(landing: Landing, known: Int) -> Int {
   var tonnes = 0
   for figure in [landing.report] + landing.corrections {

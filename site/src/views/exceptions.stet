@@ -31,6 +31,14 @@ pub view ExceptionsEditor() {
       "Clear exceptions"
     </button>
   </div>
+  <label class="covers">
+    <input
+      type="checkbox"
+      checked={desk.draft.covers_corrections}
+      on.change={desk.set_covers_corrections(checked)}
+    />
+    "Deadlines cover corrections"
+  </label>
 }
 
 // Each option's value is what a link would say.

@@ -1,7 +1,7 @@
-import test_tabs { BrowserTab, css, open_tab }
+import test_tabs { BrowserTab, css, open_tab, wait }
 import ../model {
-  closure, day, in_hindsight, last_point, over_without_closing, overshoot, reported,
-  under_without_closing, whole_season,
+  closure, counted, day, heights, in_hindsight, last_point, over_without_closing, overshoot,
+  reported, the_box, under_without_closing, whole_season,
 }
 
 with test_tabs
@@ -165,4 +165,83 @@ test "a rival can close a season that the draft doesn't, or leave one open" {
   expect tab.texts(css(".under-rival b")) == ["too soon to say"]
   tab.type("Date known", "2024-12-31")
   expect tab.texts(css(".under-rival b")) == ["no closure"]
+}
+
+fn replay(tab: BrowserTab) -> Text { tab.texts(css(".proposal .headline, .effect")).join(". ") }
+
+test "ticking the box closes a season sooner, and leaves the chart of delays alone" {
+  tab = open_tab(in_hindsight)
+  expect not tab.is_checked(the_box)
+  expect replay(tab)
+    == "Closes 27 Jun 27 days sooner. 3,412 t stays in the sea, leaving an overshoot of 1,650 t (9%)."
+  delays = tab.texts(css(".delays"))
+  expect tab.has_text(css(".delays"), " 274 of the 462 received")
+
+  tab.click(the_box)
+  expect replay(tab)
+    == "Closes 22 Jun 32 days sooner. 4,126 t stays in the sea, leaving an overshoot of 936 t (5%)."
+  expect tab.texts(css(".delays")) == delays
+
+  wait(1s)
+  expect tab.address() == "{in_hindsight}&deadline=7&corrections=yes"
+  afresh = open_tab(tab.address())
+  expect afresh.is_checked(the_box) and replay(afresh) == replay(tab)
+}
+
+test "only the corrections received by the date known are covered, in the words and on the chart" {
+  tab = open_tab("{in_hindsight}&corrections=yes")
+  tab.type("Date known", "2021-08-14")
+  expect replay(tab)
+    == "Closes 5 Jul 19 days sooner. 1,063 t stays in the sea, leaving an overshoot of 510 t (3%)."
+  expect tab.texts(css(".would-close")) == ["Would close 5 Jul"]
+  (season, known) = (whole_season(2021), day("2021-08-14"))
+  expect heights(tab, "path.replay") == List.filled_by(
+    186,
+    at => counted(season, season.terms.opens + at, known, deadline: 7, covers: true),
+  )
+
+  tab.click(the_box)
+  expect verdicts(tab) == ["Closes 6 Jul"]
+}
+
+test "clearing the exceptions leaves the box ticked" {
+  tab = open_tab("{in_hindsight}&deadline=30&meridian=14&skerry=exempt&corrections=yes")
+  expect replay(tab)
+    == "Closes 1 Jul 23 days sooner. 2,804 t stays in the sea, leaving an overshoot of 2,258 t (13%)."
+  tab.click("Clear exceptions")
+  expect tab.is_checked(the_box)
+  expect replay(tab)
+    == "Closes 7 Jul 17 days sooner. 1,910 t stays in the sea, leaving an overshoot of 3,152 t (18%)."
+}
+
+test "covering corrections can leave no overshoot at all" {
+  tab = open_tab("/?known=2026-12-31&fished=2010-12-31&deadline=0&corrections=yes")
+  expect replay(tab)
+    == "Closes 17 Aug 33 days sooner. 3,711 t stays in the sea, leaving no overshoot."
+  tab.click(the_box)
+  expect replay(tab)
+    == "Closes 21 Aug 29 days sooner. 3,118 t stays in the sea, leaving an overshoot of 593 t (3%)."
+}
+
+test "covering corrections can close a season that really stayed open" {
+  tab = open_tab(
+    "/?history={over_without_closing}&known=2026-12-31&fished=2023-12-31&deadline=30&corrections=yes"
+  )
+  expect replay(tab)
+    == "Closes 16 Dec instead of staying open. 1,428 t stays in the sea, leaving an overshoot of 1,185 t (5%)."
+  tab.click(the_box)
+  expect verdicts(tab) == ["Closes 21 Dec"]
+}
+
+// Norvik's corrections tend to go down. By its own tally, the stricter draft would close a day
+// later.
+test "ending an exemption doesn't delay a closure, even for a fleet that overstates its catch" {
+  season = whole_season(2007)
+  expect counted(season, day("2007-06-18"), day("2026-12-31"), deadline: 7, covers: true)
+    < season.terms.quota
+
+  tab = open_tab("/?known=2026-12-31&fished=2007-12-31&deadline=7&norvik=exempt&corrections=yes")
+  expect verdicts(tab) == ["Closes 18 Jun"]
+  tab.click("Clear exceptions")
+  expect verdicts(tab) == ["Closes 18 Jun"]
 }
