@@ -1,4 +1,5 @@
-// A draft's exceptions: how they're set, and how they're named beside a replay.
+// A draft's exceptions, and whether it covers corrections: how they're set, and how they're named
+// beside a replay.
 import ../bookmark { clause_part, read_clause }
 import ../desk
 import ../rules/draft { Draft, longest_deadline }
@@ -10,17 +11,22 @@ pub fn fleet_terms(draft: Draft, fleet: Fleet) -> Text {
   "{fleet.short} {draft.deadline(fleet).map(it => days(it)) else "exempt"}"
 }
 
-// Returns none if the draft has no exceptions.
-pub fn exceptions_text(draft: Draft) -> Text? {
-  if not draft.has_exceptions() { return none }
-  Fleet.all.reversed()
-    .filter(fleet => draft.clause(fleet) != :general)
-    .map(fleet => fleet_terms(draft, fleet))
-    .join(", ")
+pub const covers_corrections_label = "Deadlines cover corrections"
+
+// All of a draft's terms but its general deadline. Returns none if it has no others.
+pub fn other_terms(draft: Draft) -> Text? {
+  var terms = List<Text>()
+  if draft.has_exceptions() {
+    excepted = Fleet.all.reversed().filter(fleet => draft.clause(fleet) != :general)
+    terms.push("Exceptions: {excepted.map(fleet => fleet_terms(draft, fleet)).join(", ")}")
+  }
+
+  if draft.covers_corrections { terms.push(covers_corrections_label) }
+  if terms.is_empty() { none } else { terms.join(". ") }
 }
 
 pub view ExceptionsNote() {
-  if exceptions_text(desk.draft) is some(named) { <p class="exceptions">"Exceptions: {named}"</p> }
+  if other_terms(desk.draft) is some(named) { <p class="exceptions">{named}</p> }
 }
 
 pub view ExceptionsEditor() {
@@ -37,7 +43,7 @@ pub view ExceptionsEditor() {
       checked={desk.draft.covers_corrections}
       on.change={desk.set_covers_corrections(checked)}
     />
-    "Deadlines cover corrections"
+    {covers_corrections_label}
   </label>
 }
 

@@ -1,5 +1,5 @@
 import test_tabs { css, open_tab }
-import ../model { chosen, in_hindsight }
+import ../model { chosen, in_hindsight, the_box }
 
 with test_tabs
 
@@ -46,4 +46,20 @@ test "exceptions can be set before any season has ended" {
   expect tab.texts(css(".proposal .exceptions")) == ["Exceptions: Meridian 14 days"]
   tab.type("Date known", "2021-08-14")
   expect chosen(tab)[0] == "14"
+}
+
+test "a draft that covers corrections says so beside each replay, with or without exceptions" {
+  (link, named) = each(
+    ("", "Deadlines cover corrections"),
+    ("&skerry=exempt", "Exceptions: Skerry exempt. Deadlines cover corrections"),
+  )
+  tab = open_tab("/?corrections=yes{link}")
+  tab.click("Keep the draft as the rival")
+  for place in [".proposal", ".treaty .summary", ".treaty .stakes", ".treaty .by-season"] {
+    expect tab.texts(css("{place} .exceptions")) == [named]
+  }
+
+  tab.click(the_box)
+  expect tab.texts(css(".exceptions")).all(it => it == "Exceptions: Skerry exempt")
+  expect tab.texts(css(".under-rival small")) == ["Report within 7 days. {named}"]
 }

@@ -5,7 +5,7 @@ import ../rules/draft { Draft, longest_deadline }
 import ../rules/outcome { Outcome, outcome }
 import ../rules/season { Season }
 import ../rules/treaty { has_stopped }
-import ./exceptions { ExceptionsNote, exceptions_text }
+import ./exceptions { ExceptionsNote, other_terms }
 import ./words { days, percent, tonnes }
 
 pub view DeadlineSlider(label: Str, words: Str = "Report within") {
@@ -79,7 +79,7 @@ view RivalClosure(rival: Draft, closed: Int?, may_yet_close: Bool) {
     </b>
     <small>
       "Report within {days(rival.general)}"
-      if exceptions_text(rival) is some(named) { ". Exceptions: {named}" }
+      if other_terms(rival) is some(named) { ". {named}" }
     </small>
   </p>
 }

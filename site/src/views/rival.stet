@@ -6,6 +6,7 @@ import ../rules/draft { Draft }
 import ../rules/fleet { Fleet }
 import ../rules/stakes { Stakes, stakes }
 import ../rules/treaty { Bargain, bargain }
+import ./exceptions { covers_corrections_label }
 import ./words { days, percent, signed_tonnes, tonnes }
 
 pub view RivalButtons() {
@@ -36,7 +37,12 @@ fn clause_text(draft: Draft, fleet: Fleet) -> Text {
   }
 }
 
-// The general deadlines, and then each fleet that either draft makes an exception of.
+fn covers_text(draft: Draft) -> Text {
+  if draft.covers_corrections { "Yes" } else { "No" }
+}
+
+// The general deadlines, each fleet that either draft makes an exception of, and then corrections,
+// if either covers them.
 fn terms(draft: Draft, rival: Draft) -> List<Line> {
   var lines = [
     Line { name: "General deadline", draft: days(draft.general), rival: days(rival.general) },
@@ -47,6 +53,14 @@ fn terms(draft: Draft, rival: Draft) -> List<Line> {
       name: "{fleet.short}'s terms",
       draft: clause_text(draft, fleet),
       rival: clause_text(rival, fleet),
+    })
+  }
+
+  if draft.covers_corrections or rival.covers_corrections {
+    lines.push(Line {
+      name: covers_corrections_label,
+      draft: covers_text(draft),
+      rival: covers_text(rival),
     })
   }
 

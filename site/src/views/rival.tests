@@ -1,5 +1,5 @@
 import test_tabs { BrowserTab, css, open_tab, wait }
-import ../model { chosen, day, in_hindsight, overshoot, whole_season }
+import ../model { chosen, day, in_hindsight, overshoot, the_box, whole_season }
 
 with test_tabs
 
@@ -82,4 +82,38 @@ test "dropping the rival leaves the draft, and hands on the focus" {
 test "until a season has ended, only the terms are compared" {
   tab = open_tab("/?known=2006-02-05&fished=2006-02-05&rival=21")
   expect rows(tab) == ["General deadline 7 days 21 days"]
+}
+
+test "each draft has its own setting for corrections, which is compared and swapped" {
+  start = "/?history=1&known=2008-12-31&fished=2008-12-31&deadline=3"
+  tab = open_tab("{start}&corrections=yes&rival=3")
+  expect rows(tab)[..5] == [
+    "General deadline 3 days 3 days",
+    "Deadlines cover corrections Yes No",
+    "Overshoot that remains 1,350 t 2,386 t −1,036 t",
+    "Reports hurried 66% 66%",
+    "Meridian gives up 1,846 t 1,483 t +363 t",
+  ]
+
+  tab.click("Swap the two")
+  expect not tab.is_checked(the_box)
+  expect rows(tab)[1..3]
+    == ["Deadlines cover corrections No Yes", "Overshoot that remains 2,386 t 1,350 t +1,036 t"]
+  wait(1s)
+  expect tab.address() == "{start}&rival=3&rival-corrections=yes"
+
+  tab.click(the_box)
+  expect rows(tab)[1] == "Deadlines cover corrections Yes Yes"
+}
+
+test "if neither draft covers corrections, there's no line about them and no figure moves" {
+  tab = open_tab(
+    "{in_hindsight}&deadline=7&tessaly=30&corrections=1&rival=14&rival-meridian=0&rival-norvik=exempt&rival-corrections=no"
+  )
+  expect not tab.is_checked(the_box) and rows(tab).all(it => not it.contains("corrections"))
+  expect row(tab, "Overshoot") == "Overshoot that remains 30,744 t 24,328 t +6,416 t"
+  expect row(tab, "Meridian gives") == "Meridian gives up 12,619 t 14,658 t −2,039 t"
+  expect row(tab, "All fleets") == "All fleets give up 44,807 t 51,223 t −6,416 t"
+  expect tab.texts(css(".by-fleet tbody tr > :nth-child(5)"))[..3]
+    == ["+36,555 t", "+4,395 t", "+4,074 t"]
 }
