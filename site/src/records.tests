@@ -112,6 +112,12 @@ test "nothing that arrives later changes a draft with exceptions, or its rival" 
   expect_no_hindsight(known, fished, drafts: drafts)
 }
 
+test "no correction that arrives later changes a draft that covers corrections, or its rival" {
+  set_time_limit(120s)
+  drafts = "&deadline=7&skerry=exempt&corrections=yes&rival=0&rival-corrections=yes"
+  expect_no_hindsight("2007-07-20", "2007-12-31", drafts: drafts)
+}
+
 test "the same flood does change the page on the day that it arrives" {
   set_time_limit(120s)
   (known, fished) = ("2006-06-01", "2006-06-01")

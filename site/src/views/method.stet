@@ -24,9 +24,19 @@ pub view Method() {
       <h3>"The replay"</h3>
       <p>
         "The fishery closes at the end of the day on which the tally reaches the quota, and doesn't "
-        "reopen. A replay assumes that every fleet meets its deadline with the same first figure, "
-        "that corrections keep their dates, and that boats fish as they did until the closure. An "
-        "exempt fleet reports as it really did, and stops when the others do."
+        "reopen. A replay assumes that every fleet meets its deadline, and that boats fish as they "
+        "did until the closure. Unless deadlines cover corrections, a fleet sends the same first "
+        "figure, and corrections keep their dates. An exempt fleet reports as it really did, and "
+        "stops when the others do."
+      </p>
+    </section>
+    <section>
+      <h3>"Covering corrections"</h3>
+      <p>
+        "If deadlines cover corrections, the tally has a landing's corrected weight from its "
+        "deadline on. That's the newest figure received by the date known. Some corrections go "
+        "down, so longer deadlines or an exemption can now and then reach the quota sooner. The "
+        "replay then closes on that day, so that tightening a deadline never delays a closure."
       </p>
     </section>
   </footer>

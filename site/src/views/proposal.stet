@@ -1,9 +1,10 @@
 // The general deadline, and what the draft and any rival would have done to a season.
 import ../desk
-import ../rules/calendar { short_date }
+import ../rules/calendar { day_of, short_date }
 import ../rules/draft { Draft, longest_deadline }
 import ../rules/outcome { Outcome, outcome }
 import ../rules/season { Season }
+import ../rules/tally { covers_corrections }
 import ../rules/treaty { has_stopped }
 import ./exceptions { ExceptionsNote, other_terms }
 import ./words { days, percent, tonnes }
@@ -28,6 +29,9 @@ pub view Proposal(season: Season, is_provisional: Bool) {
   live replay = outcome(season, desk.draft)
   live rival_closed = if desk.rival is some(rival) { outcome(season, rival).closed } else { none }
   live may_yet_close = is_provisional or not has_stopped(season)
+
+  live may_be_corrected = (desk.draft.covers_corrections or covers_corrections(desk.rival))
+    and season.known_on < day_of(season.terms.year + 1, 12, 31)
 
   // Reports that come after the season's end can still take it over the quota, but can't close it.
   live judged = min(season.known_on, season.terms.ends)
@@ -61,6 +65,9 @@ pub view Proposal(season: Season, is_provisional: Bool) {
     if is_provisional and (@replay.closed else @rival_closed) is not none {
       which = if @replay.closed is none or @rival_closed is none { "that" } else { "either" }
       <p class="remark">"Reports are still out, and they may bring {which} closure forward."</p>
+    }
+    if @may_be_corrected {
+      <p class="remark">"Corrections still to come may move the closure."</p>
     }
   </section>
 }

@@ -245,3 +245,25 @@ test "ending an exemption doesn't delay a closure, even for a fleet that oversta
   tab.click("Clear exceptions")
   expect verdicts(tab) == ["Closes 18 Jun"]
 }
+
+const corrections_warning = "Corrections still to come may move the closure."
+
+test "corrections are warned of only while either draft covers them" {
+  tab = open_tab("/?known=2021-08-14&rival=14")
+  expect not tab.is_visible(corrections_warning)
+  for step in [the_box, "Swap the two"] {
+    tab.click(step)
+    expect tab.has_text(css(".proposal"), corrections_warning)
+  }
+
+  tab.click("Drop the rival")
+  expect not tab.is_visible(corrections_warning)
+}
+
+test "that warning is gone on 31 December of the next year, even in a leap year or with no closure" {
+  (history, year) = each((1, 2021), (1, 2023), (under_without_closing, 2009))
+  tab = open_tab("/?history={history}&fished={year}-07-24&known={year + 1}-12-30&corrections=yes")
+  expect tab.is_visible(corrections_warning)
+  tab.type("Date known", "{year + 1}-12-31")
+  expect not tab.is_visible(corrections_warning)
+}

@@ -81,3 +81,15 @@ test "a figure that was corrected downward leaves less than nothing unseen"
   Records.substitute.answer_next([Logbook { terms, entries: [entry] }])
   expect column(open_tab("/"), 2) == ["0 t", "0 t", "−1,300 t", "0 t", "0 t", "−1,300 t"]
 }
+
+test "covering corrections moves what's given up and the cost if exempt, and nothing else" {
+  tab = open_tab("{in_hindsight}&deadline=7&corrections=yes")
+  expect rows(tab) == [
+    "Meridian 46,938 t 1,410 (100%) 17,511 t +42,993 t",
+    "Tessaly 16,226 t 1,816 (100%) 11,729 t +13,013 t",
+    "Calder 6,694 t 1,390 (74%) 13,018 t +3,699 t",
+    "Norvik 3,687 t 763 (41%) 11,767 t +842 t",
+    "Skerry 281 t 0 (0%) 7,209 t +0 t",
+    "All fleets 73,826 t 5,379 (55%) 61,234 t –",
+  ]
+}

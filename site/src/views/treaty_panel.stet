@@ -111,9 +111,15 @@ view Bars(actual: Bargain) {
     <div class="bar"><Bar name="None" found={actual} most={actual.overshoot}/></div>
   </div>
   <p class="remark">
-    "Each bar keeps the draft's exceptions, while None is what really happened. "
-    "Even same-day reports can leave some overshoot, since a deadline does nothing about the last "
-    "day's fishing or about figures that are corrected upward later."
+    if desk.draft.covers_corrections {
+      "Each bar keeps the draft's exceptions and covers corrections, while None is what really "
+      "happened. Even same-day reports can leave some overshoot, since a deadline does nothing "
+      "about the last day's fishing or about an exempt fleet."
+    } else {
+      "Each bar keeps the draft's exceptions, while None is what really happened. "
+      "Even same-day reports can leave some overshoot, since these deadlines do nothing about the "
+      "last day's fishing or about figures that are corrected upward later."
+    }
   </p>
 }
 

@@ -1,7 +1,7 @@
 import test_tabs { css, open_tab }
 import ../model {
-  closure, day, in_hindsight, over_without_closing, overshoot, tonnes_in, under_without_closing,
-  whole_season,
+  closure, day, in_hindsight, over_without_closing, overshoot, the_box, tonnes_in,
+  under_without_closing, whole_season,
 }
 import ../records { Entry, Logbook, NoSubstitute, Records }
 import ../rules/calendar { date_of, day_of, short_date }
@@ -221,4 +221,30 @@ test "the headline, the bars and the table follow the exceptions, but None is wh
 test "a link's exceptions can be stricter or looser than the general deadline" {
   tab = open_tab("{in_hindsight}&deadline=7&meridian=500&tessaly=-3&calder=soon&rival-skerry=3")
   expect tab.texts(css(".bar[aria-pressed=true] .remaining")) == ["55,029 t"]
+}
+
+test "the headline, the bars and the table follow the box, but None and the reports hurried don't" {
+  tab = open_tab(
+    "/?history=1&known=2008-12-31&fished=2008-12-31&deadline=3&corrections=yes&rival=3"
+  )
+  expect tab.has_text(css(".treaty"), "3 seasons had ended")
+  expect tab.texts(css(".treaty .headline")) == ["8,514 t less overshoot, or 86% of it"]
+  expect [1, 9].map(at => tab.texts(css(".remaining"))[at]) == ["1,350 t", "9,864 t"]
+  expect tab.texts(css(".season-table .proposed"))
+    == ["11 Aug", "162 t", "15 Jun", "500 t", "17 Jul", "688 t"]
+  expect not tab.has_text(css(".treaty"), "figures that are corrected upward later")
+  hurried = tab.texts(css(".hurried"))
+
+  tab.click(the_box)
+  expect [1, 9].map(at => tab.texts(css(".remaining"))[at]) == ["2,386 t", "9,864 t"]
+  expect tab.texts(css(".hurried")) == hurried
+  expect tab.has_text(css(".treaty"), "figures that are corrected upward later")
+}
+
+// These were worked out apart from the page. Without rule 4, those from 7 to 60 days would be
+// 14,386, 24,161, 33,157, 43,399, 54,761 and 64,709 t.
+test "every bar covers corrections, over all twenty seasons" {
+  tab = open_tab("{in_hindsight}&corrections=yes")
+  expect tab.texts(css(".remaining")).map(it => tonnes_in(it))
+    == [1903, 8134, 14_317, 24_161, 32_750, 43_202, 54_740, 64_629, 71_769, 75_551]
 }
