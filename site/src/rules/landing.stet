@@ -39,6 +39,9 @@ pub fn Landing.tonnes(self) -> Tonnes { @latest().tonnes }
 
 // The highest figure that was ever sent in.
 pub fn Landing.heaviest(self) -> Tonnes {
+  claim @tonnes() <= result
+  claim every day: Day { @tonnes_on(day) <= result }
+
   var most = @report.tonnes
   for correction in @corrections { most = max(most, correction.tonnes) }
   most

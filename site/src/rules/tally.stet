@@ -7,7 +7,12 @@ import ./looser { fullest, written_down }
 import ./running { Changes }
 import ./season { Season, Terms, caught }
 
-pub fn covers_corrections(draft: Draft?) -> Bool { draft?.covers_corrections else false }
+pub fn covers_corrections(draft: Draft?) -> Bool {
+  // `booked` calls this too, so a slip here would otherwise leave the claims about the tally true.
+  claim result == (draft is some(terms) and terms.covers_corrections)
+
+  draft?.covers_corrections else false
+}
 
 // A deadline brings a slow figure forward, and doesn't change it.
 fn arrival(landing: Landing, figure: Figure, draft: Draft?) -> Day {
@@ -24,6 +29,15 @@ pub spec fn booked(landing: Landing, day: Day, draft: Draft?) -> Int {
   if is_due and covers_corrections(draft) { return landing.tonnes() }
   if landing.report.received <= day { return landing.tonnes_on(day) }
   if is_due { landing.report.tonnes } else { 0 }
+}
+
+// However often a landing is corrected, what's booked for it is nothing, or just one of its
+// figures.
+pub proof fn a_landing_is_booked_once(landing: Landing, day: Day, draft: Draft?) {
+  spec held = booked(landing, day, draft)
+  claim held == 0
+    or held == landing.report.tonnes
+    or landing.corrections.any(it => it.tonnes == held)
 }
 
 pub spec fn on_the_books(landings: [Landing], day: Day, draft: Draft?) -> Int {
@@ -69,7 +83,11 @@ fn enter(edit changes: Changes, terms: Terms, landing: Landing, draft: Draft?) {
     // The differences entered so far cancel out, leaving just the figure that stands.
     invariant every day in 0..changes.amounts.size {
       changes.total_by(day) - old changes.total_by(day)
-        == (if standing.received <= opens + day {
+        == (if (if at == 0 or is_covered {
+          arrival(landing, standing, draft)
+        } else {
+          standing.received
+        }) <= opens + day {
           standing.tonnes
         } else {
           booked(landing, opens + day, draft)
@@ -113,6 +131,8 @@ pub fn closing_day(season: Season, draft: Draft?) -> Day? {
     // Trying the looser drafts on every day would be too slow to follow a cursor.
     near = quota - written_down(season.landings)
     for at in 0..season.days_so_far() {
+      invariant every day in opens..opens + at { not has_reached_quota(season, day, draft) }
+
       if totals[at] < near { continue }
       if totals[at] >= quota
           or tally(season, fullest(season.landings, opens + at, strict))[at] >= quota {
@@ -120,10 +140,24 @@ pub fn closing_day(season: Season, draft: Draft?) -> Day? {
       }
     }
 
+    prove every day in opens..=season.terms.ends { not has_reached_quota(season, day, draft) } by {
+      if season.known_on < day { all_is_in(season, day, strict) }
+    }
+
     return none
   }
 
   opens + try totals.find_where(total => total >= quota)
+}
+
+// Once the date known has come, no figure is left to bring forward.
+proof fn all_is_in(season: Season, day: Day, draft: Draft) {
+  require season.known_on < day
+
+  claim if has_reached_quota(season, day, draft) {
+    season.terms.opens <= season.known_on
+      and on_the_books(season.landings, season.known_on, draft) >= season.terms.quota
+  }
 }
 
 // Both cover corrections or neither does, and every fleet that has a deadline in `loose` has one in
@@ -153,12 +187,28 @@ pub proof fn stricter_is_never_worse(
   claim caught(season.landings, strict_closure else season.terms.ends)
     <= caught(season.landings, loose_closure else season.terms.ends)
 
-  if loose_closure is some(closed) { stricter_books_more(season.landings, closed, strict, loose) }
+  if loose_closure is some(closed) { stricter_has_reached_quota(season, closed, strict, loose) }
 }
 
-// On any day, each landing has at least as much on the books under the stricter draft.
+proof fn stricter_has_reached_quota(season: Season, day: Day, strict: Draft, loose: Draft?) {
+  require is_as_strict(strict, loose) and has_reached_quota(season, day, loose)
+
+  claim has_reached_quota(season, day, strict)
+
+  if not strict.covers_corrections {
+    stricter_books_more(season.landings, day, strict, loose)
+  } else if loose is none {
+    // What really happened is the same as the loosest draft of all.
+    all_exempt = Draft { ..strict, clauses: [:exempt; Fleet.all.size] }
+    prove is_as_strict(strict, all_exempt)
+    prove on_the_books(season.landings, day, all_exempt) == on_the_books(season.landings, day, none)
+  }
+}
+
+// While corrections keep their dates, each landing has at least as much on the books under the
+// stricter draft, on any day.
 proof fn stricter_books_more(landings: [Landing], day: Day, strict: Draft, loose: Draft?) {
-  require is_as_strict(strict, loose)
+  require is_as_strict(strict, loose) and not strict.covers_corrections
 
   claim on_the_books(landings, day, loose) <= on_the_books(landings, day, strict)
 }
