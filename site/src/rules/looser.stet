@@ -80,7 +80,6 @@ fn fullest_deadline(landings: [Landing], day: Day, fleet: Fleet, shortest: Deadl
   var best: Deadline? = none, most = 0
   for days in shortest..=longest_deadline {
     invariant shortest <= (best else shortest) and 0 <= most == gain(landings, day, fleet, best)
-    invariant every tried in shortest..days { gains[tried] <= most }
 
     if gains[days] > most { (best, most) = (days, gains[days]) }
   }
@@ -110,7 +109,6 @@ fn gains_by_deadline(landings: [Landing], day: Day, fleet: Fleet) -> List<Int> {
 
   var changes = Changes(longest_deadline + 1)
   for at, landing in landings {
-    invariant changes.amounts.size == longest_deadline + 1
     invariant every days in 0..=longest_deadline {
       changes.total_by(days) == gain(landings[..at], day, fleet, days)
     }

@@ -31,8 +31,7 @@ pub spec fn booked(landing: Landing, day: Day, draft: Draft?) -> Int {
   if is_due { landing.report.tonnes } else { 0 }
 }
 
-// However often a landing is corrected, what's booked for it is nothing, or just one of its
-// figures.
+// However often it's corrected, a landing is booked at just one of its figures, or not at all.
 pub proof fn a_landing_is_booked_once(landing: Landing, day: Day, draft: Draft?) {
   spec held = booked(landing, day, draft)
   claim held == 0
@@ -75,19 +74,17 @@ fn enter(edit changes: Changes, terms: Terms, landing: Landing, draft: Draft?) {
 
   opens = terms.opens
   is_covered = covers_corrections(draft)
-  changes.add(arrival(landing, landing.report, draft) - opens, landing.report.tonnes)
-  var standing = landing.report
+  var standing = landing.report, arrives = arrival(landing, standing, draft)
+  changes.add(arrives - opens, standing.tonnes)
   for at, correction in landing.corrections {
     invariant standing == (if at == 0 { landing.report } else { landing.corrections[at - 1] })
+    invariant arrives
+      == (if at == 0 or is_covered { arrival(landing, standing, draft) } else { standing.received })
 
     // The differences entered so far cancel out, leaving just the figure that stands.
     invariant every day in 0..changes.amounts.size {
       changes.total_by(day) - old changes.total_by(day)
-        == (if (if at == 0 or is_covered {
-          arrival(landing, standing, draft)
-        } else {
-          standing.received
-        }) <= opens + day {
+        == (if arrives <= opens + day {
           standing.tonnes
         } else {
           booked(landing, opens + day, draft)
@@ -252,8 +249,8 @@ pub proof fn closure_is_known_on_its_day(
   }
 
   prove every day in season.terms.opens..=season.terms.ends {
-    on_the_books(earlier.landings, day, none)
-      == on_the_books(season.landings, min(day, earlier.known_on), none)
+    has_reached_quota(earlier, day, none)
+      == has_reached_quota(season, min(day, earlier.known_on), none)
   } by {
     books_stop_at(season.landings, earlier.known_on, day)
   }
