@@ -29,6 +29,8 @@ is touched. Over history 1, 7 days then leave 14,317 t of overshoot, and not 14,
 - **The draft** replays the season as if no first report had missed its fleet's deadline, and shows
   when the fishery would have closed. Set its exceptions in the last panel, which compares deadlines
   over all the seasons that had ended, and shows who hides the catch and who pays.
+- **Deadlines cover corrections**, beside the exceptions, closes the loophole of a low first figure
+  that's corrected months later.
 - **A rival** is a draft that you've kept, to compare with the one that you're editing.
 - The address follows the view and both drafts, so a link shows someone else the same thing.
 
@@ -72,7 +74,8 @@ The owner has settled these.
   whose part is missing or unreadable follows the general deadline, and a number out of range
   becomes the nearest in range. Without a readable `rival` there's no rival. A draft covers
   corrections only with `corrections=yes` or `rival-corrections=yes`, and otherwise writes no such part.
-- On a phone, the table of seasons shows "Would close" and "Would overshoot" without scrolling sideways.
+- On a phone, the table of seasons shows "Would close" and "Would overshoot" without scrolling
+  sideways.
 
 The brief left these open, and I decided them.
 
@@ -86,6 +89,7 @@ The brief left these open, and I decided them.
 - A draft that covers corrections closes a season on the first day that its own tally, or a looser
   draft's, reaches the quota. A looser draft covers them too, and gives some fleets longer or exempts
   them. Ticking the box isn't a tightening, and can close a season later than leaving it unticked.
+- On a phone, each season takes two lines of its table, with the replay under what happened.
 - A fleet's own deadline is an exception even while it equals the general one.
 - What stays in the sea can be more than the overshoot that's saved, if corrections take a replayed
   season back under its quota. So "Gives up" needn't total the treaty's headline.
@@ -103,9 +107,10 @@ The brief left these open, and I decided them.
 | 1. Only reports received by then | The archive for a date has exactly those | That the page uses nothing else is tested |
 | 2. A correction replaces | In the catch and in the tally | What's drawn is tested |
 | 3. Fleets add up | For the catch and the estimate, on every day | What's drawn is tested |
-| 4. Tightening does no harm | For any season, draft and fleet | That the controls set the right fleet's terms is tested |
+| 4. Tightening does no harm | For any season, draft and fleet, ticked or not | That the controls set the right fleet's terms is tested |
 | 5. What's given up adds up | Over the seasons that the treaty counts | What's shown is tested |
 | 6. Both drafts keep rule 1 | As for rule 1 | That the page replays both from that archive is tested |
+| 7. A landing counts once | In the tally, under any draft or none | What's drawn is tested |
 
 ### Proved
 
@@ -115,6 +120,9 @@ they stop there: no claim says what a view draws, or which values it passes to a
 - The archive for a date has exactly the reports and corrections received by then, and nothing later.
 - A landing counts once, at the newest figure that had been received, in the catch and in the
   officials' tally.
+- Under any draft, the tally holds a landing at just one of its figures, or not at all. If the draft
+  covers corrections, that's the newest one from the landing's deadline on. Before then, or if its
+  fleet is exempt, the landing counts as it really did.
 - On every day of a season, the fleets' reported catches add up to the overall catch, and their
   estimates add up to the overall estimate. Each fleet has its own catch, and the estimate that was
   worked out for it.
@@ -122,7 +130,8 @@ they stop there: no claim says what a view draws, or which values it passes to a
   with its true delay and its landing's true age. The arithmetic that follows is only tested.
 - Nothing is thought to be fished after the closure or the date known, or by a fleet that has never
   been heard from.
-- The closing day is the first on which the tally reaches the quota, with or without a draft, and is
+- The closing day is the first on which the tally reaches the quota, with or without a draft. If the
+  draft covers corrections, it's the first on which its own tally or any looser draft's does. It's
   never after the date known. The overshoot is what was caught by then beyond the quota.
 - The real closure is known from the day that it happens, and no later report moves it. A replayed
   one can still move.
@@ -130,8 +139,10 @@ they stop there: no claim says what a view draws, or which values it passes to a
   it, and the later corrections.
 - A replay holds each fleet to its own deadline, or to the general one, or to none if it's exempt.
   Moving the general deadline leaves the exceptions alone, and so does changing another fleet's.
+  Neither changes whether corrections are covered.
 - Tightening any fleet's deadline, or ending its exemption, never closes the fishery later, and never
-  lets more be caught. No draft does worse than what really happened.
+  lets more be caught. No draft does worse than what really happened. Both hold whether or not
+  corrections are covered.
 - The treaty's totals add up exactly the seasons that had closed or had reached their last day.
 - Over those seasons, each fleet's four figures are as they're defined above, and the totals are
   their sums. What the fleets give up is exactly the real catch less the replayed one. "Gives up" and
@@ -151,15 +162,19 @@ they stop there: no claim says what a view draws, or which values it passes to a
 
 - **That the whole page keeps rule 1.** site/src/records.tests gives the page histories that agree up
   to a date and then part, and compares all its words, shapes and positions. It tries six dates,
-  and two with exceptions and a rival.
+  two with exceptions and a rival, and one with both drafts covering corrections.
 - **What the page shows.** Page tests read back its figures, its tables and each day of the season's
   chart, and compare them with a slow model, site/src/model.tests. They also cover seasons that never
   close, dragging, touch, playing, damaged links, sorting by date and keeping the focus in sight.
 - **The rival and the links.** That covers keeping, swapping and dropping a rival, the differences
   and percentages, clearing the exceptions, and that any two drafts are read back from their address.
+- **The box for corrections.** That covers ticking it, what leaves it alone, where it's named and
+  when the warning about corrections shows. With it unticked, the figures from before it was added
+  are still tested.
 - **That it fits a phone and works by keyboard,** and that the "Closed" and "Quota" labels are clear.
   The fleets' colors were only checked by eye.
-- **That a replay is marked while later reports can still move it.**
+- **That a replay is marked while later reports can still move it,** for drafts that don't cover
+  corrections. For those that do, the warning's dates are tested.
 - **The estimate's size, and the usual delay.** They're compared with that model and with cases
   worked out by hand. On the closing days of three invented histories, leaving out their first
   seasons, the estimate's total is within 10% of what did come in later, and its average miss is
@@ -180,4 +195,5 @@ It uses Stet's look, icons and data tables. It leaves out extra/zoomable, which 
 since zooming here redraws one season with its own axes. It also leaves out widgets/range_slider,
 whose thumbs can't pass each other, as these two cursors have to. A fleet's deadline is the browser's
 own select, and not widgets/combobox or widgets/menus, since its options are plain words and a phone
-has its own picker for those.
+has its own picker for those. On a phone the table of seasons is restyled, and doesn't use the data
+table's cards, so that twenty seasons stay short and keep their headings for sorting.
