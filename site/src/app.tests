@@ -104,10 +104,11 @@ test "a draft can be kept, changed and swapped by the keyboard alone" {
     tab.press(key)
   }
 
-  expect tab.texts(css(".proposal .exceptions")) == ["Exceptions: Norvik 1 day, Skerry exempt"]
+  named = "Exceptions: Norvik 1 day, Skerry exempt. Deadlines cover corrections"
+  expect tab.texts(css(".proposal .exceptions")) == [named]
   for key in ["tab", "tab", "tab", "tab", "tab", "enter"] { tab.press(key) }
   expect tab.count(css(".proposal .exceptions")) == 0
-  expect tab.has_text(css(".under-rival"), "Exceptions: Norvik 1 day, Skerry exempt")
+  expect tab.has_text(css(".under-rival"), named)
 }
 
 test "the ends of the record can be shown, with any deadline" {
