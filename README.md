@@ -107,7 +107,7 @@ The brief left these open, and I decided them.
 | 1. Only reports received by then | The archive for a date has exactly those | That the page uses nothing else is tested |
 | 2. A correction replaces | In the catch and in the tally | What's drawn is tested |
 | 3. Fleets add up | For the catch and the estimate, on every day | What's drawn is tested |
-| 4. Tightening does no harm | For any season, draft and fleet, ticked or not | That the controls set the right fleet's terms is tested |
+| 4. Tightening does no harm | For any season, draft and fleet, with the box left as it is | That the controls set the right fleet's terms is tested |
 | 5. What's given up adds up | Over the seasons that the treaty counts | What's shown is tested |
 | 6. Both drafts keep rule 1 | As for rule 1 | That the page replays both from that archive is tested |
 | 7. A landing counts once | In the tally, under any draft or none | What's drawn is tested |
@@ -115,24 +115,27 @@ The brief left these open, and I decided them.
 ### Proved
 
 These hold for any landings, whenever the calculation returns. The claims are in site/src/rules, and
-they stop there: no claim says what a view draws, or which values it passes to a rule.
+they stop there: what the page draws, and which dates and drafts it hands to the rules, are only
+tested. Below, the *catch* is what had been reported by the date known, so it can still change. The
+*tally* is the total that officials had on their books on a given day.
 
-- The archive for a date has exactly the reports and corrections received by then, and nothing later.
+- The archive for a date, which is what the page works from, has exactly the reports and corrections
+  received by then.
 - A landing counts once, at the newest figure that had been received, in the catch and in the
   officials' tally.
-- Under any draft, the tally holds a landing at just one of its figures, or not at all. If the draft
-  covers corrections, that's the newest one from the landing's deadline on. Before then, or if its
-  fleet is exempt, the landing counts as it really did.
-- On every day of a season, the fleets' reported catches add up to the overall catch, and their
-  estimates add up to the overall estimate. Each fleet has its own catch, and the estimate that was
-  worked out for it.
-- A fleet's delays are learned from just its own reports in that season and the two before, each
-  with its true delay and its landing's true age. The arithmetic that follows is only tested.
-- Nothing is thought to be fished after the closure or the date known, or by a fleet that has never
-  been heard from.
+- Under any draft, the tally holds a landing at just one of its figures, or not at all. A landing
+  counts as it really did before its deadline, or if its fleet is exempt. If the draft covers
+  corrections, then from the deadline on it counts at the newest figure received by the date known.
+- On every day of a season, each fleet's catch is the sum of its own landings. The fleets' catches
+  add up to the overall catch, and their estimates add up to the overall estimate.
+- The reports that are picked for learning a fleet's delays are just its own, from that season and
+  the two before, with their true dates. That the estimate uses those, and all of its arithmetic,
+  are only tested.
+- The estimate adds nothing for days after the closure or the date known, or for a fleet that has
+  never been heard from.
 - The closing day is the first on which the tally reaches the quota, with or without a draft. If the
   draft covers corrections, it's the first on which its own tally or any looser draft's does. It's
-  never after the date known. The overshoot is what was caught by then beyond the quota.
+  never after the date known. The overshoot is what was caught by the closing day beyond the quota.
 - The real closure is known from the day that it happens, and no later report moves it. A replayed
   one can still move.
 - The catch splits exactly into what was counted by closing day, the first reports that came after
@@ -141,15 +144,16 @@ they stop there: no claim says what a view draws, or which values it passes to a
   Moving the general deadline leaves the exceptions alone, and so does changing another fleet's.
   Neither changes whether corrections are covered.
 - Tightening any fleet's deadline, or ending its exemption, never closes the fishery later, and never
-  lets more be caught. No draft does worse than what really happened. Both hold whether or not
-  corrections are covered.
+  lets more be caught. No draft does worse than what really happened. For a draft that covers
+  corrections, both hold only because it also closes when a looser draft would (see the question
+  above). Ticking the box isn't a tightening, and can close a season later.
 - The treaty's totals add up exactly the seasons that had closed or had reached their last day.
 - Over those seasons, each fleet's four figures are as they're defined above, and the totals are
   their sums. What the fleets give up is exactly the real catch less the replayed one. "Gives up" and
   "If exempt" are never negative, and an exempt fleet has no reports hurried.
-- The latest letters had all been received, are about fishing up to the date asked for, and come
-  newest first. Each was really sent, the list is as full as it can be, and none that's left out is
-  newer than one that's shown.
+- "Latest to arrive" lists real reports and corrections, received by the date known, about fishing
+  up to the date fished. They come newest first, the list is as full as it can be, and none that's
+  left out is newer than one that's shown.
 
 ### Checked by the compiler, or as it runs
 
@@ -173,8 +177,9 @@ they stop there: no claim says what a view draws, or which values it passes to a
   are still tested.
 - **That it fits a phone and works by keyboard,** and that the "Closed" and "Quota" labels are clear.
   The fleets' colors were only checked by eye.
-- **That a replay is marked while later reports can still move it,** for drafts that don't cover
-  corrections. For those that do, the warning's dates are tested.
+- **That a replay is marked while later reports can still move its closing day,** for drafts that
+  don't cover corrections. For those that do, the warning's dates are tested. An overshoot can still
+  change after the warning about reports has gone.
 - **The estimate's size, and the usual delay.** They're compared with that model and with cases
   worked out by hand. On the closing days of three invented histories, leaving out their first
   seasons, the estimate's total is within 10% of what did come in later, and its average miss is
