@@ -52,3 +52,54 @@ One small bug, in reading a link. No figure was found to break README.md's rules
 5. **Ticking the box can make a season worse,** which README.md says and the page doesn't. Open
    `?known=2026-12-31&fished=2022-12-31&norvik=0&skerry=exempt&calder=exempt&tessaly=exempt&meridian=exempt`.
    It closes on 24 Aug, leaving 4,549 t. Ticked, it closes on 25 Aug, leaving 4,690 t.
+
+## 9 Jan 2027, at 55bac07
+
+A second review of the same code, which looked where the first didn't. It found two minor bugs, and
+no wrong figure. The bug above is still open.
+
+### What was tried
+
+- The released page in Chromium, served from a subfolder: about 3,000 random presses, drags and keys,
+  at desktop and phone sizes and in three time zones. At 529 points on the way, its words, charts and
+  controls were the same as a fresh load of its address. Nothing panicked.
+- Half-typed dates, typing and editing during Play, drags that leave the chart, Back and reload, odd
+  links, sorting while the draft changes, dark mode, high contrast and printing.
+- The rules alone, over all 9,999 histories. The first season's estimate always misses by less than
+  a fifth of the quota, as README.md says, and by 17% at worst. No overshoot runs off the strip.
+- Speed and memory. Play keeps its pace with both drafts ticked, at about 20 frames a second, or 5 on
+  a processor slowed four times. Memory stays level over 300 histories.
+
+### Bugs
+
+1. **Minor: during Play the address doesn't follow the drafts, so a reload loses them.** Open
+   `?known=2021-01-01` and press Play. While it plays, press "Keep the draft as the rival" and tick
+   "Deadlines cover corrections". README.md says that the address follows the view and both drafts,
+   so it should gain `rival=7` and `corrections=yes`. Ten seconds later it's still
+   `?known=2021-01-01`, so a link copied then has neither. A reload then drops the rival, unticks the
+   box and goes back to 1 Jan. The address catches up only when Play stops, up to 15 seconds on.
+2. **Minor: an unticked replay can look final, and then a late report moves its closing day.** Open
+   `?history=1409&known=2006-11-22&fished=2006-12-31&deadline=90&meridian=4`. README.md says, as
+   tested, that such a replay "is marked while later reports can still move its closing day", so both
+   panels should say that reports are still out. Neither does, and the page says "Closes 20 Aug" and
+   "No more late reports are expected". Move the date known on one day: a Meridian report of 91 t
+   arrives, it closes on 18 Aug, and the warnings come back.
+   - `?history=5786&known=2006-09-28&fished=2006-12-31&deadline=60&meridian=7` does the same, from
+     22 Jun to 21 Jun.
+   - It's rare. With Meridian on any deadline and the rest exempt, it happens in 11 of the 9,999
+     histories, always in 2006 and by one or two days. It never happens without exceptions. Other
+     drafts weren't searched.
+
+### For the owner to decide
+
+1. **A rival that's replaced or dropped can't be got back.** Open `?rival=14&rival-meridian=0` and
+   press "Keep the draft as the rival". The old rival goes at once, from the address too, and Back
+   leaves the page. Likewise only editing the address undoes "Invent another history". Should Back
+   undo these?
+2. **"Latest to arrive" lists only the season on show, and doesn't say so.**
+   `?known=2021-01-01&fished=2021-01-01` reads "About fishing up to 1 Jan 2021. Nothing has come in
+   yet", though two reports about 2020 came in the day before. README.md's proved sentence on this
+   list leaves out the same limit.
+3. **In high contrast (forced colors), the charts lose their keys.** Every fleet's swatch goes blank,
+   so no layer or dot can be matched to a fleet. The treaty's bars vanish too, but for the chosen one,
+   whose figures are then violet on dark blue and can hardly be read.
