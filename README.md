@@ -12,14 +12,6 @@ this one has been tried only in Chromium.
     stet prove          # proves the claims
     stet release        # writes the site to site/dist
 
-## A question for the owner
-
-**Should rule 4 hold when deadlines cover corrections?** Some corrections go down, so owning up
-sooner can lower the tally. Going by that tally alone, history 1's 2007 season would close on 19 Jun
-under 7 days, but on 18 Jun if Norvik were exempt. I kept rule 4: such a season closes on the day
-that the looser draft would close it, though its own tally is still a little short. No other closure
-is touched. Over history 1, 7 days then leave 14,317 t of overshoot, and not 14,386 t.
-
 ## Using it
 
 - **Date known** says which reports officials had. Slide it, type it, drag across the season's
@@ -45,10 +37,21 @@ is touched. Over history 1, 7 days then leave 14,317 t of overshoot, and not 14,
 5. What the fleets give up adds up exactly to the catch that stays in the sea.
 6. The draft and its rival both keep rule 1.
 7. A landing counts once in any tally, however often it's corrected.
+8. Once a season is no longer provisional, its closing day and overshoot never change, really or
+   under any draft.
 
 The owner has settled these.
 
-- The estimate doesn't foresee corrections.
+- A season is **provisional** from its opening, and stops being so on 31 December of the next year,
+  whatever the estimate and the drafts. Until then its panel says so, with that date. The treaty's
+  panel names the provisional seasons that it counts, under its heading and above its table of
+  seasons. With none, it says nothing.
+- Rule 4 holds when deadlines cover corrections, by closing when a looser draft would. Some
+  corrections go down, so a season can close while the draft's own tally is still a little short.
+  Ticking the box isn't a tightening, and can close a season later than leaving it unticked.
+- The estimate doesn't foresee corrections. It has no range, though it can be far off in any season.
+- Back doesn't undo changes, even to the rival.
+- "Latest to arrive" lists only the season on show.
 - The treaty counts a season from its closing day. While its reports are still out, a warning covers
   the totals, each fleet's figures and the comparison with the rival.
 - A fleet that hasn't been heard from isn't guessed at, and adds nothing to the totals. Its estimate
@@ -88,7 +91,7 @@ The brief left these open, and I decided them.
   every fleet that has a deadline meets it with the same first figure, and corrections keep their dates.
 - A draft that covers corrections closes a season on the first day that its own tally, or a looser
   draft's, reaches the quota. A looser draft covers them too, and gives some fleets longer or exempts
-  them. Ticking the box isn't a tightening, and can close a season later than leaving it unticked.
+  them.
 - On a phone, each season takes two lines of its table, with the replay under what happened.
 - A fleet's own deadline is an exception even while it equals the general one.
 - What stays in the sea can be more than the overshoot that's saved, if corrections take a replayed
@@ -96,9 +99,9 @@ The brief left these open, and I decided them.
 - Before any season has ended, a rival can be kept, but only its terms are compared.
 - A season whose tally hasn't reached the quota by 31 December is over, and counts in the treaty's
   totals from then. Late reports can still take it over the quota.
-- The estimate has no error bars, and each fleet's is rounded before they're added. It runs low in
-  the first weeks of 2006, while some fleets haven't been heard from. Until a fleet has 15 days'
-  worth of reports in that season, the rest of those days are filled in at an even share of the quota.
+- Each fleet's estimate is rounded before they're added. The estimate runs low in the first weeks of
+  2006, while some fleets haven't been heard from. Until a fleet has 15 days' worth of reports in
+  that season, the rest of those days are filled in at an even share of the quota.
 
 ## What checks each rule
 
@@ -145,15 +148,15 @@ tested. Below, the *catch* is what had been reported by the date known, so it ca
   Neither changes whether corrections are covered.
 - Tightening any fleet's deadline, or ending its exemption, never closes the fishery later, and never
   lets more be caught. No draft does worse than what really happened. For a draft that covers
-  corrections, both hold only because it also closes when a looser draft would (see the question
-  above). Ticking the box isn't a tightening, and can close a season later.
+  corrections, both hold only because it also closes when a looser draft would. Ticking the box
+  isn't a tightening, and can close a season later.
 - The treaty's totals add up exactly the seasons that had closed or had reached their last day.
 - Over those seasons, each fleet's four figures are as they're defined above, and the totals are
   their sums. What the fleets give up is exactly the real catch less the replayed one. "Gives up" and
   "If exempt" are never negative, and an exempt fleet has no reports hurried.
-- "Latest to arrive" lists real reports and corrections, received by the date known, about fishing
-  up to the date fished. They come newest first, the list is as full as it can be, and none that's
-  left out is newer than one that's shown.
+- "Latest to arrive" lists real reports and corrections, received by the date known, about the
+  season's fishing up to the date fished. They come newest first, the list is as full as it can be,
+  and none that's left out is newer than one that's shown.
 
 ### Checked by the compiler, or as it runs
 
