@@ -1,0 +1,1 @@
+// Says which figures may still change, so that nobody quotes them as final.
