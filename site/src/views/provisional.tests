@@ -1,4 +1,7 @@
 import test_tabs { BrowserTab, css, open_tab }
+import ../model { day }
+import ../bookmark { Bookmark }
+import ../rules/samples { Linkable, ShortDraft }
 
 with test_tabs
 
@@ -85,4 +88,49 @@ test "a season is provisional from its opening, before the treaty counts any" {
   expect treaty_note(tab) == []
   tab.type("Date fished", "2007-01-01")
   expect not tab.screen().lower_ascii().contains("provisional")
+}
+
+type Year = Int where 2006 <= it <= 2025
+
+// How many days after a season's opening. This reaches a little past the end of the next year.
+type Age = Int where 0 <= it <= 800
+
+// A season's closing day and overshoot, real and replayed, in its own panel and in the treaty's.
+fn quotable(tab: BrowserTab, year: Int) -> (List<Text>, List<Text>) {
+  (
+    tab.texts(css(".closed, .verdicts :is(.headline, .effect)")),
+    tab.texts(css(".season-table tr:has([aria-label='Show {year}'])")),
+  )
+}
+
+test "a figure that's shown without the word provisional is the one that the record ends with" (
+  history: Linkable,
+  year: Year,
+  age: Age,
+  terms: ShortDraft,
+  covers: Bool,
+) {
+  set_time_limit(120s)
+  known = min(day("{year}-01-01") + age, day("2026-12-31"))
+  link = Bookmark {
+    history,
+    known,
+    fished: day("{year}-12-31"),
+    draft: terms.draft(covers: covers),
+  }
+
+  tab = open_tab("/{link.address()}")
+  (in_panel, in_table) = quotable(tab, year)
+  (is_marked, is_named) =
+    (not season_note(tab).is_empty(), treaty_note(tab).any(it => it.contains("{year}")))
+
+  tab.type("Date known slider", "{day("2026-12-31")}")
+  (final_in_panel, final_in_table) = quotable(tab, year)
+  expect final_in_panel.size >= 3 and final_in_table.size == 1
+  expect is_marked or in_panel == final_in_panel
+  expect is_named or in_table.is_empty() or in_table == final_in_table
+
+  // The word doesn't stay any longer than it should, either.
+  expect is_marked == (known < day("{year + 1}-12-31"))
+  expect is_named == (is_marked and not in_table.is_empty())
 }
