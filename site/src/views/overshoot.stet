@@ -1,7 +1,8 @@
 // Measures a season's overshoot, as far as it's known.
 import ../desk
-import ../rules/calendar { day_of, short_date }
+import ../rules/calendar { short_date }
 import ../rules/estimate { last_fished }
+import ../rules/finality { final_day }
 import ../rules/outcome { breakdown, outcome }
 import ../rules/season { Season }
 import ../rules/treaty { has_stopped }
@@ -34,7 +35,7 @@ pub view Overshoot(season: Season, unreported: Int) {
       >
         "Go to closing day"
       </button>
-      <button class="small" on.click={desk.set_known(day_of(season.terms.year + 1, 12, 31))}>
+      <button class="small" on.click={desk.set_known(final_day(season.terms))}>
         "Go to end of {season.terms.year + 1}"
       </button>
     </div>

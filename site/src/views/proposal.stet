@@ -1,7 +1,8 @@
 // The general deadline, and what the draft and any rival would have done to a season.
 import ../desk
-import ../rules/calendar { day_of, short_date }
+import ../rules/calendar { short_date }
 import ../rules/draft { Draft, longest_deadline }
+import ../rules/finality { is_provisional }
 import ../rules/outcome { Outcome, outcome }
 import ../rules/season { Season }
 import ../rules/tally { covers_corrections }
@@ -24,14 +25,14 @@ pub view DeadlineSlider(label: Str, words: Str = "Report within") {
   </label>
 }
 
-pub view Proposal(season: Season, is_provisional: Bool) {
+pub view Proposal(season: Season, has_reports_out: Bool) {
   live actual = outcome(season, none)
   live replay = outcome(season, desk.draft)
   live rival_closed = if desk.rival is some(rival) { outcome(season, rival).closed } else { none }
-  live may_yet_close = is_provisional or not has_stopped(season)
+  live may_yet_close = has_reports_out or not has_stopped(season)
 
   live may_be_corrected = (desk.draft.covers_corrections or covers_corrections(desk.rival))
-    and season.known_on < day_of(season.terms.year + 1, 12, 31)
+    and is_provisional(season)
 
   // Reports that come after the season's end can still take it over the quota, but can't close it.
   live judged = min(season.known_on, season.terms.ends)
@@ -62,7 +63,7 @@ pub view Proposal(season: Season, is_provisional: Bool) {
     if desk.rival is some(rival) {
       <RivalClosure rival={rival} closed={@rival_closed} may_yet_close={@may_yet_close}/>
     }
-    if is_provisional and (@replay.closed else @rival_closed) is not none {
+    if has_reports_out and (@replay.closed else @rival_closed) is not none {
       which = if @replay.closed is none or @rival_closed is none { "that" } else { "either" }
       <p class="remark">"Reports are still out, and they may bring {which} closure forward."</p>
     }

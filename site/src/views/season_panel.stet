@@ -9,6 +9,7 @@ import ./fleet_table { FleetTable }
 import ./mail_list { MailList }
 import ./overshoot { Overshoot }
 import ./proposal { Proposal }
+import ./provisional { ProvisionalUntil }
 import ./words { percent, tonnes }
 
 pub view SeasonPanel() {
@@ -35,6 +36,7 @@ view OpenSeason(season: Season) {
         <hgroup>
           <h2>"The {season.terms.year} season"</h2>
           <p>"Fished by {short_date(desk.through)}, as known on {full_date(desk.known)}"</p>
+          <ProvisionalUntil season={season}/>
         </hgroup>
         <Figures
           curve={@found.overall}
@@ -46,7 +48,7 @@ view OpenSeason(season: Season) {
     </div>
     <div class="verdicts">
       <Overshoot season={season} unreported={@unreported}/>
-      <Proposal season={season} is_provisional={@unreported > 0}/>
+      <Proposal season={season} has_reports_out={@unreported > 0}/>
     </div>
   </section>
   <div class="details">

@@ -6,6 +6,7 @@ import ../rules/stakes { stakes }
 import ../rules/treaty { Bargain, bargain, has_stopped }
 import ./exceptions { ExceptionsEditor, ExceptionsNote }
 import ./proposal { DeadlineSlider }
+import ./provisional { ProvisionalSeasons }
 import ./rival { Comparison, RivalButtons }
 import ./season_table { SeasonTable }
 import ./stakes_table { StakesTable }
@@ -28,6 +29,7 @@ pub view TreatyPanel() {
         "{@actual.seasons.with_noun("season", "seasons")} had ended by {full_date(desk.known)}. "
         "Each is replayed from the reports received by then."
       </p>
+      <ProvisionalSeasons/>
       <Unsettled years={@unsettled} effect="add to the overshoot, and to what a deadline saves"/>
     </hgroup>
     <div class="sides">
@@ -65,6 +67,7 @@ pub view TreatyPanel() {
     if @actual.seasons > 0 {
       <section class="by-season">
         <h3>"Season by season"</h3>
+        <ProvisionalSeasons/>
         <ExceptionsNote/>
         <SeasonTable/>
       </section>

@@ -1,0 +1,1 @@
+.provisional { color: var(--estimate-text); font-weight: 600 }
