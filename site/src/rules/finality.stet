@@ -2,7 +2,9 @@
 // the calendar alone.
 import ./archive { Archive }
 import ./calendar { Day, day_of }
-import ./season { Season, Terms }
+import ./draft { Draft }
+import ./season { Season, Terms, caught }
+import ./tally { closes_on }
 import ./treaty { has_stopped, is_open }
 
 // The first day on which a season is no longer provisional.
@@ -12,9 +14,35 @@ pub fn is_provisional(season: Season) -> Bool { season.known_on < final_day(seas
 
 // The provisional seasons among those that the treaty counts.
 pub fn provisional_years(archive: Archive) -> List<Int> {
-  claim result == archive.seasons
-    .filter(it => not is_open(it) and archive.today < day_of(it.terms.year + 1, 12, 31))
-    .map(it => it.terms.year)
+  claim result
+    == archive.seasons
+      .filter(it => not is_open(it) and archive.today < day_of(it.terms.year + 1, 12, 31))
+      .map(it => it.terms.year)
 
   archive.seasons.filter(it => is_provisional(it) and has_stopped(it)).map(it => it.terms.year)
+}
+
+// Whether a season's last report and correction had come by its final day.
+pub spec fn is_in_on_time(season: Season) -> Bool {
+  season.landings.all(it => it.latest().received <= final_day(season.terms))
+}
+
+// Once a season is no longer provisional, its closing day and its catch, and so its overshoot, are
+// those that the whole record gives, really and under any draft. So they never change.
+pub proof fn final_figures_stay(
+  whole: Season,
+  closure: Day?,
+  seen: Season,
+  closure_seen: Day?,
+  draft: Draft?,
+) {
+  require is_in_on_time(whole) and not is_provisional(seen) and seen.terms == whole.terms
+  require seen.landings == whole.landings.filter_map(it => it.as_of(seen.known_on))
+  require closes_on(whole, draft, closure) and closes_on(seen, draft, closure_seen)
+
+  claim closure_seen == closure
+  claim every day: Day { caught(seen.landings, day) == caught(whole.landings, day) }
+
+  prove whole.landings.all(it => it.as_of(seen.known_on) == it)
+  prove seen.landings == whole.landings
 }

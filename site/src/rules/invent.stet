@@ -3,6 +3,7 @@ import math { pi }
 import random { Rng }
 import ./archive { Archive }
 import ./calendar { Day, date_of, day_of }
+import ./finality { is_in_on_time }
 import ./fleet { Fleet }
 import ./landing { Figure, Landing }
 import ./season { Season, Terms }
@@ -37,8 +38,13 @@ table habits(fleet: Fleet) -> Habits {
 }
 
 pub fn invent(seed: Int) -> Archive {
+  // This is what makes it safe to call a season final by the calendar.
+  claim every season in result.seasons { is_in_on_time(season) }
+
   var rng = random.new(seed), archive = Archive(last_day), quota = 20_000
   for year in first_year..=last_year {
+    invariant every season in archive.seasons { is_in_on_time(season) }
+
     quota = (quota + 500 * rng.between(-3, 3)).clamp(15_000, 25_000)
     terms = Terms { year, opens: day_of(year, 1, 1), ends: day_of(year, 12, 31), quota }
     archive.add(stopped_at_closure(fish_all_year(edit rng, terms)))
@@ -49,6 +55,9 @@ pub fn invent(seed: Int) -> Archive {
 
 // What would be landed if the fishery were never closed.
 fn fish_all_year(edit rng: Rng, terms: Terms) -> Season {
+  claim result.terms == terms
+  claim result.landings.all(it => it.latest().received <= terms.ends + 365)
+
   // In a good year the quota could be caught twice over, and in a poor one just once.
   daily_tonnes = F64(terms.quota) / 365.0 * (1.15 + 1.15 * rng.float())
   era = F64(terms.year - first_year) / F64(last_year - first_year)
@@ -69,6 +78,8 @@ fn fish_all_year(edit rng: Rng, terms: Terms) -> Season {
 
 // Nothing is reported before it's fished, so leaving out the later landings can't move the closure.
 fn stopped_at_closure(season: Season) -> Season {
+  claim result.terms == season.terms and result.landings.all(it => season.landings.has(it))
+
   closed = closing_day(season, none) else season.terms.ends
   var stopped = Season(season.terms, season.known_on)
   for landing in season.landings {
@@ -79,11 +90,16 @@ fn stopped_at_closure(season: Season) -> Season {
 }
 
 fn land(edit rng: Rng, fleet: Fleet, fished: Day) -> Landing {
+  claim result.latest().received <= fished + 365
+
   usual = habits(fleet)
   received = fished + delay(edit rng, fleet, fished)
   tonnes = whole_tonnes(usual.tonnes * (0.5 + rng.float()))
   var landing = Landing(fleet, fished, Figure { received, tonnes })
   while landing.corrections.size < 2 and rng.chance(usual.corrected) {
+    invariant landing.corrections.size <= 2
+    invariant landing.latest().received <= received + 70 * landing.corrections.size
+
     corrected = whole_tonnes(F64(landing.tonnes()) * (1.0 + usual.bias + 0.12 * rng.normal()))
     if corrected == landing.tonnes() { break }
     wait = rng.between(10, 70)
@@ -109,5 +125,9 @@ fn delay(edit rng: Rng, fleet: Fleet, fished: Day) -> Int {
 
 // A wait that's usually shorter than `scale`, but now and then as much as five times that.
 fn straggle(edit rng: Rng, scale: F64) -> Int {
-  (scale * min(-(1.0 - rng.float()).ln(), 5.0)).floor().to_int_clamped(0, 60)
+  claim if 0.0 <= scale <= 6.0 { result <= 30 }
+
+  wait = scale * min(-(1.0 - rng.float()).ln(), 5.0)
+  prove if 0.0 <= scale <= 6.0 { not wait > 30.0 }
+  wait.floor().to_int_clamped(0, 60)
 }

@@ -31,8 +31,8 @@ pub view Proposal(season: Season, has_reports_out: Bool) {
   live rival_closed = if desk.rival is some(rival) { outcome(season, rival).closed } else { none }
   live may_yet_close = has_reports_out or not has_stopped(season)
 
-  live may_be_corrected = (desk.draft.covers_corrections or covers_corrections(desk.rival))
-    and is_provisional(season)
+  live may_be_corrected =
+    (desk.draft.covers_corrections or covers_corrections(desk.rival)) and is_provisional(season)
 
   // Reports that come after the season's end can still take it over the quota, but can't close it.
   live judged = min(season.known_on, season.terms.ends)
