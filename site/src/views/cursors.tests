@@ -1,4 +1,4 @@
-import test_tabs { BrowserTab, css, open_tab }
+import test_tabs { BrowserTab, open_tab, wait }
 import ../model { day }
 
 with test_tabs
@@ -43,4 +43,43 @@ test "a date fished in the record's last year goes back, though it would do as a
   key_in(tab, "Date fished", "03152026")
   tab.press("enter")
   expect is_on(tab, "Date fished", "2021-07-24")
+}
+
+// What a field can hold while it's being typed in. The good dates are early, to keep the page
+// quick.
+table Held    | text: Str    | is_good: Bool {
+  first_day   | "2006-01-01" | true
+  spring      | "2007-03-15" | true
+  too_early   | "2005-12-31" | false
+  too_late    | "2027-01-01" | false
+  half_a_year | "0020-03-15" | false
+  incomplete  | ""           | false
+}
+
+// An entry passes through one date on its way to another. Before it, Play may have moved the date
+// known while the field had the focus.
+data Entry { follows_play: Bool, passing: Held, last: Held, ends_with_enter: Bool }
+
+test "after any entries, field and page are on the last if it's good, or else where they were" (
+  is_known: Bool,
+  entries: [Entry; 4],
+) {
+  set_time_limit(120s)
+  field = if is_known { "Date known" } else { "Date fished" }
+  tab = open_tab("/?known=2006-05-05&fished=2006-04-04")
+  tab.set_frame_rate(4)
+  for entry in entries {
+    if entry.follows_play {
+      tab.type("Date known slider", "{day("{tab.value("Date fished")[..4]}-12-28")}")
+      tab.click("Play")
+      tab.focus(field)
+      wait(1s)
+    }
+
+    before = tab.value(field)
+    for held in [entry.passing, entry.last] { tab.type(field, held.text) }
+    if entry.ends_with_enter { tab.press("enter") } else { tab.focus("Play") }
+    expect is_on(tab, field, if entry.last.is_good { entry.last.text } else { before })
+    expect tab.is_focused(field) == entry.ends_with_enter
+  }
 }
