@@ -34,7 +34,9 @@ pub view Cursors() {
 view Cursor(name: Str, day: Day, latest: Day, on.move: Day, ...div) {
   // A date that's half typed can be far outside the record, so it waits here until it's inside.
   var typed: time.Date? = date_of(day)
-  var day_before_typing = day
+
+  // Where the cursor stood when the entry began, or none between entries.
+  var day_before_entry: Day? = none
 
   live wanted = @typed?.day_number()
   live is_in_record = @wanted is some(it) and first_day <= it <= latest
@@ -42,13 +44,23 @@ view Cursor(name: Str, day: Day, latest: Day, on.move: Day, ...div) {
   task follow_cursor {
     restart on day
 
+    // Something else has moved the cursor, such as Play, and that replaces any entry.
+    if @wanted != day { @day_before_entry = none }
     @typed = date_of(day)
   }
 
+  fn follow_entry() {
+    @day_before_entry = @day_before_entry else day
+    if @is_in_record { on.move(@wanted else day) }
+  }
+
   // Typing passes through other dates on the way, so a bad entry goes back to where it began.
-  fn put_back() {
-    on.move(@day_before_typing)
-    @typed = date_of(@day_before_typing)
+  fn end_entry() {
+    before = @day_before_entry else day
+    @day_before_entry = none
+    if @is_in_record { return }
+    on.move(before)
+    @typed = date_of(before)
   }
 
   <div class="rail" ...>
@@ -59,9 +71,9 @@ view Cursor(name: Str, day: Day, latest: Day, on.move: Day, ...div) {
         min="{date_of(first_day)}"
         max="{date_of(latest)}"
         value={edit @typed}
-        on.focus={@day_before_typing = day}
-        on.input={if @is_in_record { on.move(@wanted else day) }}
-        on.blur={if not @is_in_record { put_back() }}
+        on.input={follow_entry()}
+        on.keydown.enter={end_entry()}
+        on.blur={end_entry()}
       />
     </label>
     <input

@@ -1,5 +1,6 @@
 import test_tabs { BrowserTab, open_tab, wait }
 import ../model { day }
+import ../records { Logbook, NoSubstitute, Records }
 
 with test_tabs
 
@@ -63,8 +64,11 @@ data Entry { follows_play: Bool, passing: Held, last: Held, ends_with_enter: Boo
 test "after any entries, field and page are on the last if it's good, or else where they were" (
   is_known: Bool,
   entries: [Entry; 4],
-) {
+) with Records = NoSubstitute {} {
   set_time_limit(120s)
+
+  // The fields need no seasons, and the page is much quicker without any.
+  Records.substitute.answer_next(List<Logbook>())
   field = if is_known { "Date known" } else { "Date fished" }
   tab = open_tab("/?known=2006-05-05&fished=2006-04-04")
   tab.set_frame_rate(4)
