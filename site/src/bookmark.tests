@@ -1,4 +1,5 @@
 import test_tabs { BrowserTab, css, open_tab, wait }
+import ./model { the_box }
 import ./rules/samples { ShortDraft }
 
 with test_tabs
@@ -118,4 +119,31 @@ test "covering corrections outlasts the deadlines, the dates and the history" {
   wait(1s)
   expect tab.address()
     == "/?history=2&known=2013-01-01&fished=2012-12-31&deadline=21&skerry=exempt&corrections=yes"
+}
+
+test "the address keeps up during Play, and adds no step for Back" {
+  set_time_limit(120s)
+  tab = open_tab("/?history=2")
+  tab.visit("/?known=2021-01-01")
+  tab.set_frame_rate(4)
+  for control in ["Play", "Keep the draft as the rival", the_box] {
+    tab.click(control)
+    wait(250ms)
+  }
+
+  a_second_ago = tab.value("Date known")
+  wait(1s)
+  address = tab.address()
+  known = "{date_of(read_address(address[1..]).known)}"
+  expect address == "/?history=1&known={known}&fished=2021-07-24&deadline=7&corrections=yes&rival=7"
+  expect a_second_ago <= known <= tab.value("Date known") and tab.is_visible("Pause")
+
+  tab.back()
+  expect tab.address() == "/?history=2"
+
+  tab.visit(address)
+  wait(1s)
+  expect tab.value("Date known") == known and tab.is_visible("Play")
+  expect tab.is_checked(the_box)
+    and tab.texts(css(".under-rival small")) == ["Report within 7 days"]
 }
