@@ -1,5 +1,6 @@
 import test_tabs { BrowserTab, css, open_tab, wait }
-import ./model { the_box }
+import ./model { day, the_box }
+import ./records { Logbook, NoSubstitute, Records }
 import ./rules/samples { ShortDraft }
 
 with test_tabs
@@ -146,4 +147,53 @@ test "the address keeps up during Play, and adds no step for Back" {
   expect tab.value("Date known") == known and tab.is_visible("Play")
   expect tab.is_checked(the_box)
     and tab.texts(css(".under-rival small")) == ["Report within 7 days"]
+}
+
+type Change = play | known | fished | deadline | history
+
+// How many tenths of a second pass after each change.
+type Tenths = Int where 1 <= it <= 4
+
+fn showing(tab: BrowserTab) -> Bookmark {
+  number = tab.texts(css(".masthead small"))[0].cut_last(' ').1
+  Bookmark {
+    history: number?.to_int() else panic("the history has no number"),
+    known: day(tab.value("Date known")),
+    fished: day(tab.value("Date fished")),
+    draft: Draft { general: tab.value("Treaty deadline").to_int() else panic("it isn't a number") },
+  }
+}
+
+test "however the page keeps changing, its address is under a second old, and changes sparingly" (
+  changes: [(Change, Tenths); 8],
+) with Records = NoSubstitute {} {
+  set_time_limit(120s)
+
+  // The address needs no seasons, and the page is much quicker without any.
+  for _ in 0..=changes.size { Records.substitute.answer_next(List<Logbook>()) }
+  tab = open_tab("/?known=2021-01-01")
+  tab.set_frame_rate(10)
+  var shown = [showing(tab)].list(), addresses = [tab.address()].list()
+  for at, (change, tenths) in changes {
+    match change {
+      :play => tab.click(css(".play"))
+      :known => tab.type("Date known slider", "{day("2021-03-01") + at}")
+      :fished => tab.type("Date fished slider", "{day("2021-03-01") + at}")
+      :deadline => tab.type("Treaty deadline", "{10 + at}")
+      :history => tab.click("Invent another history")
+    }
+
+    for _ in 0..tenths {
+      // Each tenth of a second adds the page at its start and at its end.
+      shown.push(showing(tab))
+      wait(100ms)
+      shown.push(showing(tab))
+      addresses.push(tab.address())
+      expect shown[max(shown.size - 20, 0)..].has(read_address(tab.address()[1..]))
+
+      // Safari allows 100 changes in 30 seconds, so any three tenths of a second may have one.
+      recent = addresses[max(addresses.size - 4, 0)..]
+      expect Set.of(recent).size <= 2
+    }
+  }
 }
