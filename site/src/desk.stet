@@ -96,18 +96,21 @@ task play {
   @is_playing = false
 }
 
-// The address waits for the cursors to rest, since browsers limit how often it may change.
+live shown = Bookmark {
+  history: @history_number,
+  known: @known,
+  fished: @fished,
+  draft: @draft,
+  rival: @rival,
+}
+
+// The address catches up at a steady pace, since browsers limit how often it may change. Safari's
+// limit is the lowest, at 100 times in 30 seconds.
 task keep_address {
-  restart on @history_number, @known, @fished, @draft, @rival
+  run while @shown != linked()
 
-  await sleep(250ms)
-  shown = Bookmark {
-    history: @history_number,
-    known: @known,
-    fished: @fished,
-    draft: @draft,
-    rival: @rival,
+  loop {
+    await sleep(400ms)
+    router.replace(@shown.address())
   }
-
-  if shown != linked() { router.replace(shown.address()) }
 }
