@@ -197,3 +197,17 @@ test "however the page keeps changing, its address is under a second old, and ch
     }
   }
 }
+
+test "a number that's too long for an Int is out of range like any other" {
+  long = "99999999999999999999"
+  tab = open_tab("/?deadline={long}&rival={long}")
+  expect tab.texts(css(".comparison tbody tr"))[..2]
+    == ["General deadline 90 days 90 days", "Overshoot that remains 53,266 t 53,266 t +0 t"]
+
+  tab.visit("/?deadline=-{long}")
+  expect tab.texts(css(".bar[aria-pressed=true] :is(.name, .remaining)")) == ["0 days", "7,896 t"]
+  tab.visit("/?history={long}")
+  expect tab.is_visible("Invented history no. 9999")
+  tab.visit("/?history=-{long}&deadline=soon")
+  expect tab.is_visible("Invented history no. 1") and tab.value("Treaty deadline") == "7"
+}
