@@ -211,3 +211,32 @@ test "a number that's too long for an Int is out of range like any other" {
   tab.visit("/?history=-{long}&deadline=soon")
   expect tab.is_visible("Invented history no. 1") and tab.value("Treaty deadline") == "7"
 }
+
+type Digit = Int where 0 <= it <= 9
+type Length = Int where 0 <= it <= 40
+
+// It finds the parts in a link that the page wrote, so that it covers any that's added later.
+test "in every part of a link that takes a number, one of any length is the nearest in range" (
+  is_negative: Bool,
+  leading_zeros: Length,
+  digits: [Digit; 2],
+  trailing_zeros: Length,
+) {
+  sign = if is_negative { "-" } else { "" }
+  number = "{sign}{"0".repeat(leading_zeros)}{digits[0]}{digits[1]}{"0".repeat(trailing_zeros)}"
+
+  // Five zeros are enough to put it beyond every range.
+  size = (10 * digits[0] + digits[1]) * 10.pow(min(trailing_zeros, 5))
+  meant = if is_negative { -size } else { size }
+
+  draft = Draft { general: 1, clauses: [:own(1); Fleet.all.size] }
+  parts = Bookmark { draft, rival: draft }.address()[1..].split('&').list().map(it => Text(it))
+  expect parts.count(it => it.ends_with("=1")) == 13
+  for part in parts.filter(it => it.ends_with("=1")) {
+    name = part.cut('=').0
+    nearest = if name == "history" { meant.clamp(1, 9999) } else { meant.clamp(0, 90) }
+    given = parts.map(it => if it == part { "{name}={number}" } else { it })
+    expected = parts.map(it => if it == part { "{name}={nearest}" } else { it })
+    expect read_address("?{given.join("&")}").address() == "?{expected.join("&")}"
+  }
+}
