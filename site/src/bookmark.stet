@@ -21,9 +21,9 @@ pub data Bookmark {
 // nearest value that isn't.
 pub fn read(part: fn(Str) -> Text?) -> Bookmark {
   usual = Bookmark {}
-  general = (part("deadline")?.to_int() else usual.draft.general).clamp(0, longest_deadline)
+  general = read_days(part("deadline") else "") else usual.draft.general
   Bookmark {
-    history: (part("history")?.to_int() else usual.history).clamp(1, last_history),
+    history: read_number(part("history") else "", 1, last_history) else usual.history,
     known: (read_day(part("known")) else usual.known).clamp(first_day, last_day),
     fished: (read_day(part("fished")) else usual.fished).clamp(first_day, last_fishing_day),
     draft: read_draft(general, "", part),
@@ -48,14 +48,21 @@ pub fn read_clause(text: Str) -> Clause {
   if read_days(text) is some(days) { :own(days) } else { :general }
 }
 
+fn read_days(text: Str) -> Int? { read_number(text, 0, longest_deadline) }
+
 // A number that's too long for an Int is out of range like any other, and not unreadable.
-fn read_days(text: Str) -> Int? {
-  days = text.parse_int() catch e {
+fn read_number(text: Str, low: Int, high: Int) -> Int? {
+  require low <= high
+
+  claim (result is none) == (parsed_int(text) is none)
+  claim if parsed_int(text) is some(meant) { result == max(low, min(meant, high)) }
+
+  number = text.parse_int() catch e {
     if e is :malformed { return none }
-    if text.starts_with("-") { 0 } else { longest_deadline }
+    if text.starts_with("-") { low } else { high }
   }
 
-  days.clamp(0, longest_deadline)
+  number.clamp(low, high)
 }
 
 // Returns none for a fleet that follows the general deadline, since it needs no part.
