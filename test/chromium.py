@@ -21,6 +21,7 @@ def open_tab(site):
     with tempfile.TemporaryDirectory(ignore_cleanup_errors=True) as profile:
         flags = ["--headless", "--remote-debugging-pipe", f"--user-data-dir={profile}"]
         flags += ["--disable-background-networking", "--disable-lcd-text", "--hide-scrollbars"]
+        flags += ["--disable-gpu", "--disable-frame-rate-limit"]  # These make screenshots quicker.
         if os.geteuid() == 0:
             flags.append("--no-sandbox")  # Chromium won't start as root without this.
 

@@ -1,6 +1,6 @@
 #!/usr/bin/env python3
 """Checks the page's pixels in high contrast (forced colors), light and then dark."""
-import collections, itertools, json, os, sys
+import collections, itertools, json, os, statistics, sys
 
 sys.dont_write_bytecode = True
 import chromium
@@ -19,6 +19,9 @@ KEYS = {
     ".swatch.unseen": "path.unseen",
     ".swatch.due": ".delays .deadline",
 }
+
+# These lie behind the data and are meant to be faint, or else they only take up room.
+BACKDROPS = ".unknown, .gridline, path.unseen, .tile.after, .table-top"
 
 faults = []
 
@@ -52,25 +55,27 @@ def box(element, margin=0):
 
 
 def paint(element):
-    """Counts the pixels that an element changes, by their colors with it and without it."""
-    # A chart's shapes are stacked, so each is judged alone, as if it were the only one.
-    tab.run(f"""if ({element}.matches('.layer path'))
-        for (const it of document.querySelectorAll('.layer path')) it.style.visibility = it == {element} ? '' : 'hidden'""")
+    """Counts the colors that an element paints over its ground, and gives that ground's color too."""
+    # A chart's shapes are stacked, so the others are taken away. The level is cut out of them.
+    shapes = "document.querySelectorAll('.layer path')"
+    tab.run(f"for (const it of {shapes}) if (it != {element} && !{element}.matches('path.level')) it.style.opacity = 0")
     area = box(element, margin=2)
     shown = tab.pixels(*area)
     tab.run(f"{element}.style.opacity = 0")
     hidden = tab.pixels(*area)
-    tab.run(f"{element}.style.opacity = ''; for (const it of document.querySelectorAll('.layer path')) it.style.visibility = ''")
-    return collections.Counter(pair for pair in zip(shown, hidden) if pair[0] != pair[1])
+    tab.run(f"for (const it of [{element}, ...{shapes}]) it.style.opacity = ''")
+    ground = statistics.mode(hidden)
+    return collections.Counter(it for it, under in zip(shown, hidden) if under == ground != it), ground
 
 
 def strength(element):
-    return max((contrast(*pair) for pair in paint(element)), default=1.0)
+    painted, ground = paint(element)
+    return max((contrast(it, ground) for it in painted), default=1.0)
 
 
 def colors(selector):
-    """The few colors that an element paints most, since its edges blend into what's behind it."""
-    return [shown for (shown, _), _ in paint(select(selector)[0]).most_common(3) if shown != canvas]
+    """The few colors that an element paints most, since its edges blend into its ground."""
+    return [it for it, _ in paint(select(selector)[0])[0].most_common(3)]
 
 
 def are_alike(some, others):
@@ -111,11 +116,33 @@ def check_bars():
     for pointer in [(x + 20, y + 10), (0, 0)]:
         tab.call("Input.dispatchMouseEvent", type="mouseMoved", x=pointer[0], y=pointer[1])
         tab.run("Promise.all(document.getAnimations().map(it => it.finished))")
-        [(ground, _)] = collections.Counter(tab.pixels(*box(chosen))).most_common(1)
+        ground = statistics.mode(tab.pixels(*box(chosen)))
         expect(contrast(ground, canvas) >= FOR_SHAPES, "the chosen bar doesn't stand out")
         figures = select(".bar[aria-pressed=true] :is(.name, .remaining, .hurried)")
         expect([tab.run(f"{it}.textContent") for it in figures] == ["7 days", "15,902 t", "53%"], "its figures are wrong")
         expect(all(strength(it) >= FOR_WORDS for it in figures), "the chosen bar's figures are hard to read")
+
+
+def check_everything():
+    """Tries one of each kind of thing on the page, so that it covers any that's added later."""
+    kinds = tab.run(f"""
+        window.kinds = new Map()
+        for (const it of document.querySelectorAll('main *:not(.sr-only, {BACKDROPS})')) {{
+            const hasWords = [...it.childNodes].some(node => node.data?.trim())
+            const isIcon = it.closest('svg:not(.layer)'), isEmpty = it.getAttribute('d') === ''
+            const isOff = it.matches(':disabled, [aria-disabled=true]')
+            if (it.children.length && !hasWords || isIcon || isEmpty || isOff) continue
+            if (!it.checkVisibility({{ visibilityProperty: true }}) || it.matches('td:empty')) continue
+            let name = ''
+            for (let up = it; up.localName != 'main'; up = up.parentElement)
+                name = [up.localName, ...up.classList].join('.') + (up.ariaPressed == 'true' ? ':on ' : ' ') + name
+            if (!kinds.has(name)) kinds.set(name, [it, hasWords])
+        }}
+        [...kinds].map(([name, [, hasWords]]) => [name, hasWords])""")
+    assert len(kinds) > 100
+    for name, has_words in kinds:
+        found = strength(f"kinds.get({json.dumps(name)})[0]")
+        expect(found >= (FOR_WORDS if has_words else FOR_SHAPES), f"{name}has a contrast of {found:.1f}")
 
 
 with chromium.open_tab(os.environ["SITE"]) as tab:
@@ -125,5 +152,9 @@ with chromium.open_tab(os.environ["SITE"]) as tab:
         check_keys()
         check_tracks()
         check_bars()
+
+        # This has a fleet's own deadline, an exemption and a ticked box as well.
+        tab.visit("?rival=14&meridian=30&skerry=exempt&corrections=yes", scheme, forced=True)
+        check_everything()
 
 sys.exit("\n".join(dict.fromkeys(faults)) or None)
