@@ -104,3 +104,26 @@ hgroup p { color: var(--muted-foreground) }
   .rail { grid-template-columns: minmax(0, 1fr) }
   .panel { padding-inline: 0.85rem }
 }
+
+/* High contrast would blank or recolor whatever isn't SVG. So the charts and their keys keep their
+   own colors, made strong enough for the reader's background, and take the rest from the reader. */
+@media (forced-colors: active) {
+  :root {
+    --paper: Canvas;
+    --sheet: Canvas;
+    --ink: CanvasText;
+    --muted-foreground: CanvasText;
+    --rule: color-mix(in srgb, CanvasText 55%, Canvas);
+    --ring: Highlight;
+    --catch: light-dark(#4f889e, #5792ab);
+    --estimate: light-dark(#b87400, #e8ae3f);
+    --deadline: light-dark(#8a2be2, #b57bff);
+    --norvik: light-dark(#948800, #c9bd3a);
+    --meridian: light-dark(#1591c9, #6ed3f5);
+    --tessaly: light-dark(#d4569a, #e07ab4);
+  }
+
+  .chart, .swatch, .cursor, .unknown { forced-color-adjust: none }
+  .cursor { box-shadow: 0 0 0 1px Canvas }
+  .unknown { opacity: 0.5 }
+}

@@ -50,3 +50,12 @@ path.level { stroke: var(--sheet); stroke-width: 1.5; stroke-dasharray: 4 3 }
   .closed { --clear: var(--clear-narrow) }
   .would-close :global(span) { bottom: 1.1rem }
 }
+
+/* The layers have just their swatches' colors here, so the tallies need an edge to stand out. */
+@media (forced-colors: active) {
+  path.fleet { fill: var(--fleet); stroke: Canvas }
+  .swatch.fleets { opacity: 1 }
+  .edged { filter: drop-shadow(1px 0 Canvas) drop-shadow(-1px 0 Canvas) drop-shadow(0 1px Canvas) drop-shadow(0 -1px Canvas) }
+  path.tally { stroke-width: 2.5 }
+  path.level { stroke-width: 1; stroke-dasharray: 4 6 }
+}

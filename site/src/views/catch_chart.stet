@@ -87,7 +87,7 @@ view Closure(season: Season, top: Int) {
   <div class="quota" style.bottom="{@height}%">
     <span>"Quota " <b>{tonnes(@terms.quota)}</b></span>
   </div>
-  <Layer right={@terms.days() - 1} top={top}>
+  <Layer class="edged" right={@terms.days() - 1} top={top}>
     <path class="tally" d={line(@books)}/>
   </Layer>
   if closing_day(season, none) is some(closed) {
@@ -123,7 +123,7 @@ view Replay(season: Season, top: Int) {
   live replay = outcome(season, desk.draft)
   live last = min(@replay.closed else @terms.ends, season.known_on) - @terms.opens
 
-  <Layer right={@terms.days() - 1} top={top}>
+  <Layer class="edged" right={@terms.days() - 1} top={top}>
     <path class="tally replay" d={line(tally(season, desk.draft)[..@last + 1])}/>
     if @replay.closed is not none {
       <path class="level" d="M{@last},{@replay.tonnes} H{season.days_so_far() - 1}"/>

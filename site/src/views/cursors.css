@@ -25,3 +25,7 @@ label { margin-left: 4.75rem; display: flex; align-items: center; justify-conten
   .play { position: static; flex-direction: row; gap: 0.5rem; order: 1; width: 100%; height: 2.5rem; margin-block: 0.4rem }
   label { margin: 0; order: 1 }
 }
+
+@media (forced-colors: active) {
+  [type="range"] { forced-color-adjust: none }
+}

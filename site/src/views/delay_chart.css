@@ -15,3 +15,8 @@
 @media (max-width: 40rem) {
   .dots { stroke-width: 3.5 }
 }
+
+@media (forced-colors: active) {
+  .unseen, .swatch.unseen { --shade: color-mix(in srgb, CanvasText 15%, transparent); fill: var(--shade); background: var(--shade); opacity: 1 }
+  .swatch.unseen { border: 1px solid CanvasText }
+}

@@ -18,3 +18,9 @@ button.bar[aria-pressed="true"] { box-shadow: inset 0 0 0 1.5px var(--deadline);
 @media (max-width: 66rem) {
   .sides { grid-template-columns: minmax(0, 1fr) }
 }
+
+@media (forced-colors: active) {
+  .track i { forced-color-adjust: none }
+  button.bar[aria-pressed="true"] { background: Highlight; box-shadow: none; color: HighlightText }
+  [aria-pressed="true"] .track i { background: HighlightText }
+}
