@@ -97,7 +97,6 @@ fn land(edit rng: Rng, fleet: Fleet, fished: Day) -> Landing {
   tonnes = whole_tonnes(usual.tonnes * (0.5 + rng.float()))
   var landing = Landing(fleet, fished, Figure { received, tonnes })
   while landing.corrections.size < 2 and rng.chance(usual.corrected) {
-    invariant landing.corrections.size <= 2
     invariant landing.latest().received <= received + 70 * landing.corrections.size
 
     corrected = whole_tonnes(F64(landing.tonnes()) * (1.0 + usual.bias + 0.12 * rng.normal()))
