@@ -8,7 +8,7 @@ It's written in Stet, and runs in the browser with no server. Stet's pages are e
 this one has been tried only in Chromium.
 
     stet run --watch    # serves it at http://127.0.0.1:8080, and needs Node 22.15 or later
-    stet test           # runs the tests
+    stet test           # runs the tests, and with --scripts checks high contrast too, by Python 3
     stet prove          # proves the claims
     stet release        # writes the site to site/dist
 
@@ -24,6 +24,7 @@ this one has been tried only in Chromium.
 - **Deadlines cover corrections**, beside the exceptions, closes the loophole of a low first figure
   that's corrected months later.
 - **A rival** is a draft that you've kept, to compare with the one that you're editing.
+- **Provisional** marks a season whose figures may still change. Don't quote them as final.
 - The address follows the view and both drafts, so a link shows someone else the same thing.
 
 ## The rules that it keeps
@@ -75,8 +76,16 @@ The owner has settled these.
 - The rival is a copy of a draft, which editing leaves alone. A difference is draft less rival.
 - A link has parts such as `meridian=14`, `skerry=exempt`, `rival=7` and `rival-meridian=30`. A fleet
   whose part is missing or unreadable follows the general deadline, and a number out of range
-  becomes the nearest in range. Without a readable `rival` there's no rival. A draft covers
-  corrections only with `corrections=yes` or `rival-corrections=yes`, and otherwise writes no such part.
+  becomes the nearest in range, in any part and however long it is. Without a readable `rival`
+  there's no rival. A draft covers corrections only with `corrections=yes` or
+  `rival-corrections=yes`, and otherwise writes no such part.
+- The address is never more than a second behind the page, even during Play. It changes no more
+  often than browsers allow, and adds no steps for Back.
+- In a date field, Enter does what leaving the field does, and the focus stays. A good date is kept.
+  One that's outside the record, impossible or incomplete puts the field and the page back to where
+  they were before that entry.
+- In high contrast (forced colors), light or dark, each key matches what it stands for, and every
+  bar, track, cursor and figure is plain to see.
 - On a phone, the table of seasons shows "Would close" and "Would overshoot" without scrolling
   sideways.
 
@@ -92,6 +101,8 @@ The brief left these open, and I decided them.
 - A draft that covers corrections closes a season on the first day that its own tally, or a looser
   draft's, reaches the quota. A looser draft covers them too, and gives some fleets longer or exempts
   them.
+- In high contrast the charts keep colors of their own, made stronger where they need to be. A
+  fleet's layer then has just its swatch's color, and the tallies and cursors have an edge.
 - On a phone, each season takes two lines of its table, with the replay under what happened.
 - A fleet's own deadline is an exception even while it equals the general one.
 - What stays in the sea can be more than the overshoot that's saved, if corrections take a replayed
@@ -114,13 +125,15 @@ The brief left these open, and I decided them.
 | 5. What's given up adds up | Over the seasons that the treaty counts | What's shown is tested |
 | 6. Both drafts keep rule 1 | As for rule 1 | That the page replays both from that archive is tested |
 | 7. A landing counts once | In the tally, under any draft or none | What's drawn is tested |
+| 8. Final figures stay | For every invented history, really and under any draft | Where the page says "provisional" is tested |
 
 ### Proved
 
-These hold for any landings, whenever the calculation returns. The claims are in site/src/rules, and
-they stop there: what the page draws, and which dates and drafts it hands to the rules, are only
-tested. Below, the *catch* is what had been reported by the date known, so it can still change. The
-*tally* is the total that officials had on their books on a given day.
+These hold for any landings unless they say otherwise, whenever the calculation returns. The claims
+are in site/src/rules and site/src/bookmark.stet, and they stop there: what the page draws, and which
+dates and drafts it hands to the rules, are only tested. Below, the *catch* is what had been reported
+by the date known, so it can still change. The *tally* is the total that officials had on their books
+on a given day.
 
 - The archive for a date, which is what the page works from, has exactly the reports and corrections
   received by then.
@@ -140,7 +153,11 @@ tested. Below, the *catch* is what had been reported by the date known, so it ca
   draft covers corrections, it's the first on which its own tally or any looser draft's does. It's
   never after the date known. The overshoot is what was caught by the closing day beyond the quota.
 - The real closure is known from the day that it happens, and no later report moves it. A replayed
-  one can still move.
+  one can still move while its season is provisional.
+- In every invented history, a season's last report and correction are in by 31 December of the next
+  year. So from that day on its closing day, catch and overshoot are those of the whole record,
+  really and under any draft. A history with slower reports wouldn't keep this.
+- The list of provisional seasons has just those that the treaty counts, until that day.
 - The catch splits exactly into what was counted by closing day, the first reports that came after
   it, and the later corrections.
 - A replay holds each fleet to its own deadline, or to the general one, or to none if it's exempt.
@@ -157,6 +174,8 @@ tested. Below, the *catch* is what had been reported by the date known, so it ca
 - "Latest to arrive" lists real reports and corrections, received by the date known, about the
   season's fishing up to the date fished. They come newest first, the list is as full as it can be,
   and none that's left out is newer than one that's shown.
+- The reader of a link's numbers gives the nearest in range for one of any length, and nothing for
+  any other text. That each part uses it, with the right range, is only tested.
 
 ### Checked by the compiler, or as it runs
 
@@ -179,10 +198,16 @@ tested. Below, the *catch* is what had been reported by the date known, so it ca
   when the warning about corrections shows. With it unticked, the figures from before it was added
   are still tested.
 - **That it fits a phone and works by keyboard,** and that the "Closed" and "Quota" labels are clear.
-  The fleets' colors were only checked by eye.
-- **That a replay is marked while later reports can still move its closing day,** for drafts that
-  don't cover corrections. For those that do, the warning's dates are tested. An overshoot can still
-  change after the warning about reports has gone.
+  The ordinary colors were only checked by eye.
+- **High contrast.** test/high_contrast.py reads Chromium's pixels, light and dark. It matches keys
+  to what they stand for, and measures each kind of shape and word against its ground. How the
+  tallies and cursors look over the fleets' layers was only checked by eye.
+- **The date fields and the address.** That covers runs of good and bad entries, and how far behind
+  the address gets and how often it changes while the page keeps moving.
+- **That both panels say "provisional" on just the right dates,** and that a closing day or an
+  overshoot that's shown without the word is final, for histories, dates and drafts drawn at random.
+- **The dates of the other warnings.** The one about reports goes by the estimate, so a closing day
+  or an overshoot can still change after it has gone.
 - **The estimate's size, and the usual delay.** They're compared with that model and with cases
   worked out by hand. On the closing days of three invented histories, leaving out their first
   seasons, the estimate's total is within 10% of what did come in later, and its average miss is
@@ -194,7 +219,7 @@ tested. Below, the *catch* is what had been reported by the date known, so it ca
 
 | In site/src | |
 |-|-|
-| rules/ | Landings, seasons, drafts, closures and the estimate, with no vars or views |
+| rules/ | Landings, seasons, drafts, closures, the estimate and what's final, with no vars or views |
 | desk.stet, bookmark.stet | The page's state, and its address |
 | records.stet | Where the whole history comes from, and how a test puts its own in that place |
 | views/ | Each part of the page, with its styles and tests |
