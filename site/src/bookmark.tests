@@ -240,3 +240,15 @@ test "in every part of a link that takes a number, one of any length is the near
     expect read_address("?{given.join("&")}").address() == "?{expected.join("&")}"
   }
 }
+
+test "dates beyond both ends of the record open its last season, which can be skipped to" {
+  tab = open_tab("/?known=1999-01-01&fished=2030-06-01")
+  expect (tab.value("Date known"), tab.value("Date fished")) == ("2006-01-01", "2025-12-31")
+  expect tab.is_visible("The 2025 season hasn't opened")
+
+  tab.click("Skip to the end of 2025")
+  expect (tab.value("Date known"), tab.value("Date fished")) == ("2025-12-31", "2025-12-31")
+  expect tab.has_text(css(".treaty"), "20 seasons had ended by 31 Dec 2025.")
+  expect tab.texts(css(".treaty > hgroup .provisional"))
+    == ["The 2025 season is provisional, so its figures may still change."]
+}

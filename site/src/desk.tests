@@ -43,3 +43,18 @@ test "moving the date known, or leaving the season, takes over from playing" {
   wait(1s)
   expect tab.is_visible("Play") and tab.value("Date known") == stopped_on
 }
+
+test "a season that hadn't opened plays from its opening, and plays on in another history" {
+  tab = open_tab("/?known=2019-06-01")
+  tab.set_frame_rate(4)
+  expect tab.is_visible("The 2021 season hasn't opened")
+  tab.click("Play")
+  expect tab.value("Date known") == "2021-01-01"
+  wait(1100ms)
+  expect tab.value("Date known") == "2021-01-27"
+
+  tab.click("Invent another history")
+  expect tab.is_visible("Invented history no. 2") and tab.value("Date known") == "2021-01-27"
+  wait(1s)
+  expect tab.is_visible("Pause") and tab.value("Date known") == "2021-02-20"
+}

@@ -1,5 +1,5 @@
 import test_tabs { css, open_tab }
-import ../model { day, in_hindsight, whole_season }
+import ../model { day, in_hindsight, point_across, whole_season }
 
 with test_tabs
 
@@ -72,4 +72,26 @@ test "each fleet's deadline is named and drawn, and the general one only while a
 
   tab.type("Norvik's deadline", "Exempt")
   expect tab.count(css(".delays .deadline")) == 0
+}
+
+test "there's a key for the general deadline, and for a fleet's own, only while one is drawn" {
+  (general, own) = ("The general deadline", "A fleet's own, in its color")
+  (link, has_general, has_own) = each(
+    ("skerry=exempt", true, false),
+    ("skerry=exempt&meridian=14", true, true),
+    ("skerry=exempt&meridian=14&calder=7&norvik=exempt&tessaly=exempt", false, true),
+  )
+  keys = open_tab("/?{link}").texts(css(".delays .legend li"))
+  expect (keys.has(general), keys.has(own)) == (has_general, has_own)
+}
+
+test "pressing the chart moves the date fished, and leaves the date known and the overshoot" {
+  tab = open_tab("/")
+  expect tab.texts(css(".overshoot .headline b")) == ["1,573 t"]
+  point_across(tab, ".delays .plot", 0.25)
+  tab.pointer_down()
+  tab.pointer_up()
+  expect (tab.value("Date fished"), tab.value("Date known")) == ("2021-04-02", "2021-08-14")
+  expect tab.texts(css(".figures dd"))[0] == "8,780 t"
+  expect tab.texts(css(".overshoot .headline b")) == ["1,573 t"]
 }

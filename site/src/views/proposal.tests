@@ -267,3 +267,29 @@ test "that warning is gone on 31 December of the next year, even in a leap year 
   tab.type("Date known", "{year + 1}-12-31")
   expect not tab.is_visible(corrections_warning)
 }
+
+test "too soon to say becomes no closure on the same day for the draft, the rival and the table" {
+  tab = open_tab(
+    "/?history={over_without_closing}&known=2024-04-15&fished=2023-12-31&deadline=90&rival=90"
+  )
+  would_close = css(".season-table tr:has([aria-label='Show 2023']) > :nth-child(5)")
+  for (known, draft, rival, cell) in [
+    ("2024-04-15", "Too soon to say", "too soon to say", "Too soon"),
+    ("2024-04-16", "No closure", "no closure", "Never"),
+  ] {
+    tab.type("Date known", known)
+    expect verdicts(tab) == [draft, rival] and tab.texts(would_close) == [cell]
+    expect tab.count(css(".proposal .remark")) == 0
+    expect tab.is_visible("Provisional until 31 Dec 2024.")
+  }
+}
+
+test "the warning speaks of one closure if the draft closes and its rival doesn't yet" {
+  tab = open_tab(
+    "/?history={over_without_closing}&known=2024-02-20&fished=2023-12-31&deadline=0&rival=90"
+  )
+  expect verdicts(tab) == ["Closes 2 Dec", "too soon to say"]
+  expect tab.has_text(css(".effect"), "leaving an overshoot of 358 t")
+  expect tab.texts(css(".proposal .remark"))
+    == ["Reports are still out, and they may bring that closure forward."]
+}

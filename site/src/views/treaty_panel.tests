@@ -1,4 +1,4 @@
-import test_tabs { css, open_tab }
+import test_tabs { BrowserTab, css, open_tab }
 import ../model {
   closure, day, in_hindsight, over_without_closing, overshoot, the_box, tonnes_in,
   under_without_closing, whole_season,
@@ -247,4 +247,51 @@ test "every bar covers corrections, over all twenty seasons" {
   tab = open_tab("{in_hindsight}&corrections=yes")
   expect tab.texts(css(".remaining")).map(it => tonnes_in(it))
     == [1903, 8134, 14_317, 24_161, 32_750, 43_202, 54_740, 64_629, 71_769, 75_551]
+}
+
+test "each part has its own warning of reports, and all go on one day while the season is provisional" {
+  tab = open_tab("/?known=2021-11-07&rival=14")
+  for (part, effect) in [
+    (".treaty > hgroup", "add to the overshoot, and to what a deadline saves"),
+    (".rival", "change how the two compare"),
+    (".stakes", "change any of these figures"),
+  ] {
+    expect tab.texts(css("{part} .unsettled"))
+      == ["Reports are still out for 2021. They may {effect}."]
+  }
+
+  expect tab.count(css(".unsettled")) == 3
+  expect tab.is_visible("Reports are still out, and they may bring either closure forward.")
+
+  tab.type("Date known", "2021-11-08")
+  expect not tab.screen().contains("Reports are still out")
+  expect tab.texts(css(".treaty > hgroup .provisional"))
+    == ["The 2020 and 2021 seasons are provisional, so their figures may still change."]
+}
+
+// Each row's season and its "Would close", from the top.
+fn replayed_closures(tab: BrowserTab) -> List<Text> {
+  years = tab.texts(css(".season-table tbody tr > :nth-child(1)"))
+  closures = tab.texts(css(".season-table tbody tr > :nth-child(5)"))
+  List.filled_by(years.size, at => "{years[at]} {closures[at]}")
+}
+
+test "a replay that never closes is last, whichever way the table is sorted" {
+  tab = open_tab("/?history={over_without_closing}&known=2026-12-31&deadline=90")
+  tab.click("Would close")
+  earliest_first = replayed_closures(tab)
+  expect earliest_first[0] == "2009 16 Jul"
+  expect earliest_first[18..] == ["2015 26 Nov", "2023 Never"]
+
+  tab.click("Would close")
+  latest_first = replayed_closures(tab)
+  expect (latest_first[0], latest_first[19]) == ("2015 26 Nov", "2023 Never")
+}
+
+test "the table stays sorted when the deadline changes" {
+  tab = open_tab("/?history={over_without_closing}&known=2026-12-31&deadline=90")
+  tab.click("Would close")
+  tab.type("Treaty deadline", "7")
+  closures = replayed_closures(tab)
+  expect (closures[0], closures[19]) == ("2024 21 Jun", "2023 5 Dec")
 }
