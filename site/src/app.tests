@@ -1,8 +1,7 @@
 import test_tabs { css, open_tab }
-import ./model {
-  day, heights, is_across, last_point, over_without_closing, reported, the_box, tonnes_in,
-  whole_season,
-}
+import ./histories { day, over_without_closing, whole_season }
+import ./model { reported }
+import ./page_helpers { heights, is_across, last_point, the_box, tonnes_in }
 
 with test_tabs
 

@@ -1,5 +1,6 @@
 import test_tabs { BrowserTab, css, open_tab, wait }
-import ./model { day, the_box }
+import ./histories { day }
+import ./page_helpers { the_box }
 import ./records { Logbook, NoSubstitute, Records }
 import ./rules/samples { ShortDraft }
 

@@ -1,28 +1,8 @@
 // A slow, plain model of what the page should show. It reads the invented landings' raw figures,
 // and shares no arithmetic with the rules.
-import test_tabs { BrowserTab, css }
-import time
 import ./rules/fleet { Fleet }
-import ./rules/invent { invent }
 import ./rules/landing { Landing }
 import ./rules/season { Season }
-
-pub fn day(date: Str) -> Int {
-  (time.Date.parse(date) else panic("that isn't a date")).day_number()
-}
-
-pub fn whole_season(year: Int, history: Int = 1) -> Season { invent(history).seasons[year - 2006] }
-
-// Few histories have a season that runs to its end without closing. In the first of these, late
-// reports then take 2023 over its quota. In the second, 2009 stays under it.
-pub const over_without_closing = 202
-pub const under_without_closing = 4141
-
-// Where most of the cases of drafts begin. The 20 seasons really overshot by 75,551 t.
-pub const in_hindsight = "/?history=1&known=2026-12-31&fished=2021-07-24"
-
-// The label of the draft's checkbox.
-pub const the_box = "Deadlines cover corrections"
 
 pub fn weight(landing: Landing, known: Int) -> Int {
   var tonnes = 0
@@ -37,45 +17,6 @@ pub fn reported(season: Season, fished: Int, known: Int, fleet: Fleet? = none) -
   season.landings
     .filter(it => it.fished <= fished and it.fleet == (fleet else it.fleet))
     .sum(it => weight(it, known))
-}
-
-// The last point of a path that `plot` drew, as its x and y.
-pub fn last_point(tab: BrowserTab, selector: Str) -> (Int, Int) {
-  path = tab.attribute(css(selector), "d") else panic("it isn't a path")
-  point = path.words().list().last_where(word => word.has(',')) else panic("it has no points")
-  (x, y) = point.replace("L", "").replace("M", "").cut(',')
-  (x.to_int() else panic("x isn't a number"), y?.to_int() else panic("y isn't a number"))
-}
-
-// The height of a path that `plot` drew, on each of its days. It has no points where it's flat.
-pub fn heights(tab: BrowserTab, selector: Str) -> List<Int> {
-  path = tab.attribute(css(selector), "d") else panic("it isn't a path")
-  var found = List<Int>()
-  for word in path.words() {
-    (across, some(up)) = word[1..].cut(',') else continue
-    (x, y) =
-      (across.to_int() else panic("x isn't a number"), up.to_int() else panic("y isn't a number"))
-    if x > found.size and found.last() != y { panic("the line skips days on a slope") }
-    found.grow_by(x + 1 - found.size, y)
-  }
-
-  found
-}
-
-pub fn tonnes_in(text: Str) -> Int {
-  text.replace(",", "").replace(" t", "").replace("−", "-").to_int()
-    else panic("that isn't a weight")
-}
-
-// What's picked for each fleet, from Meridian down to Skerry.
-pub fn chosen(tab: BrowserTab) -> List<Text> {
-  Fleet.all.reversed().map(fleet => tab.value("{fleet.short}'s deadline"))
-}
-
-// Moves the pointer to a fraction of the way across an element.
-pub fn point_across(tab: BrowserTab, selector: Str, fraction: F64) {
-  box = tab.bounding_box(css(selector))
-  tab.point_at(css(selector), box.width * fraction, box.height / 2.0)
 }
 
 // The fleets that have a deadline of their own. One that's exempt has longer than any report takes.
@@ -248,15 +189,3 @@ pub fn unreported(history: [Season], year: Int, fished: Int, known: Int, fleet: 
 
 // The model multiplies in another order, so an exact half may be rounded either way.
 pub fn rounds_to(exact: F64, whole: Int) -> Bool { (exact - F64(whole)).abs() <= 0.500001 }
-
-// Whether an element's middle is within two pixels of a fraction of the way across another.
-pub fn is_across(tab: BrowserTab, selector: Str, inside: Str, fraction: F64) -> Bool {
-  (box, frame) = (tab.bounding_box(css(selector)), tab.bounding_box(css(inside)))
-  (box.x + box.width / 2.0 - frame.x - fraction * frame.width).abs() < 2.0
-}
-
-// The same, for a fraction of the way up it.
-pub fn is_up(tab: BrowserTab, selector: Str, inside: Str, fraction: F64) -> Bool {
-  (box, frame) = (tab.bounding_box(css(selector)), tab.bounding_box(css(inside)))
-  (box.y + box.height / 2.0 - frame.y - (1.0 - fraction) * frame.height).abs() < 2.0
-}

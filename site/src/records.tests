@@ -1,6 +1,6 @@
 // Rule 1, for the whole page: histories that agree up to a date look the same on that date.
 import test_tabs { BrowserTab, css, open_tab }
-import ./model { day }
+import ./histories { day }
 
 with test_tabs, Records = NoSubstitute {}
 

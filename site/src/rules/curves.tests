@@ -1,9 +1,8 @@
-import ./samples { landed, small_season }
+import ./samples { archive_of, landed, small_season }
 import ./season { Terms }
 
 test "each fleet has its own curve, and they add up to the overall one" {
-  var archive = Archive(116)
-  archive.add(small_season().as_of(116))
+  archive = archive_of(small_season().as_of(116))
   found = curves(archive, archive.seasons[0])
   expect found.fleets.map(it => it.reported[8]) == [50, 0, 35, 0, 50]
   expect found.overall.reported[8] == 135 and found.overall.reported[19] == 156
@@ -25,8 +24,7 @@ test "each fleet is missing its own daily catch, for as many days as its own rep
     for (fleet, tonnes, delay) in habits { season.add(landed(fleet, day, [(day + delay, tonnes)])) }
   }
 
-  var archive = Archive(50)
-  archive.add(season.as_of(50))
+  archive = archive_of(season.as_of(50))
   found = curves(archive, archive.seasons[0])
   expect found.fleets.map(it => it.unreported[50]) == [2, 6, 15, 28, 55]
   expect found.fleets.map(it => it.likely(50)) == [51, 102, 153, 204, 255]

@@ -1,6 +1,6 @@
 import ./calendar { day_of }
 import ./invent { invent }
-import ./samples { landed }
+import ./samples { archive_of, landed }
 import ./season { Terms }
 
 // Each day for 30 days, 50 landings are reported after 2 days, and 50 more after 20.
@@ -84,8 +84,7 @@ test "an archive's recent landings are known to be too young to have shown a slo
     season.add(landed(:skerry, day, [(day, 1)]))
   }
 
-  var archive = Archive(29)
-  archive.add(season.as_of(29))
+  archive = archive_of(season.as_of(29))
   expect observe(archive, :norvik, 1970).size == 28 + 10
 
   delays = learn(archive, :norvik, 1970) else panic("nothing was learned")

@@ -1,15 +1,14 @@
+import ../histories { Linkable }
 import ../model
 import ./invent { invent }
-import ./samples { Few, Known, Linkable, Sample, history_of, landed, season_of }
+import ./samples { Few, Known, Sample, archive_of, history_of, landed, season_of }
 import ./season { Terms }
 
 // A fleet lands 10 t on each of the first 80 days, and reports each landing 20 days later.
 fn steady_archive() -> Archive {
   var season = Season(Terms { year: 1970, opens: 0, ends: 99, quota: 600 }, 500)
   for day in 0..80 { season.add(landed(:calder, day, [(day + 20, 10)])) }
-  var archive = Archive(500)
-  archive.add(season)
-  archive
+  archive_of(season)
 }
 
 fn estimate_on(day: Day) -> List<Int> {
@@ -38,8 +37,7 @@ test "a first season's pace is made up to 15 days with an even share of the quot
 test "a fleet that has never been heard from isn't guessed at" { expect estimate_on(19)[99] == 0 }
 
 test "an estimate is never negative, and never falls" (samples: List<Sample>, wait: Few) {
-  var archive = Archive(100 + 2 * wait)
-  archive.add(season_of(samples).as_of(archive.today))
+  archive = archive_of(season_of(samples).as_of(100 + 2 * wait))
   for fleet in Fleet.all {
     running = running_unreported(archive, archive.seasons[0], fleet)
     expect running[0] >= 0 and running == running.sorted()
@@ -96,9 +94,7 @@ test "the estimate for a day doesn't change with what arrives after it" {
     )
   }
 
-  var archive = Archive(500)
-  archive.add(other)
-  known = archive.as_of(70)
+  known = archive_of(other).as_of(70)
   expect running_unreported(known, known.seasons[0], :calder) == estimate_on(70)
 }
 

@@ -1,5 +1,5 @@
+import ../histories { Linkable }
 import ./outcome { outcome }
-import ./samples { Linkable }
 
 test "a seed always gives the same twenty seasons, and another seed gives others" {
   expect invent(1).seasons.map(season => season.terms.year) == List.filled_by(20, i => 2006 + i)

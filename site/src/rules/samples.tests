@@ -1,6 +1,5 @@
 // Seasons for the tests of the rules: one that's small enough to work out by hand, and any number
 // that are generated.
-import ../bookmark { last_history }
 import ../model { Exceptions, exempt }
 import ./archive { Archive }
 import ./draft { Draft }
@@ -50,6 +49,13 @@ pub fn season_of(samples: [Sample], year: Int = 1970) -> Season {
   season
 }
 
+// An archive of just one season.
+pub fn archive_of(season: Season) -> Archive {
+  var archive = Archive(season.known_on)
+  archive.add(season)
+  archive
+}
+
 // A draft with no exceptions.
 pub fn within(days: Int) -> Draft { Draft { general: days } }
 
@@ -93,6 +99,3 @@ pub fn history_of(samples: [List<Sample>; 4]) -> Archive {
 
 // Any day from that history's opening until well after its end.
 pub type Known = Int where 100 <= it <= 220
-
-// The number of any invented history that a link can name.
-pub type Linkable = Int where 1 <= it <= last_history

@@ -1,13 +1,7 @@
 import ../model { fleet_figures }
-import ./samples { Known, Sample, ShortDraft, history_of, landed, small_season, within }
+import ./samples { Known, Sample, ShortDraft, archive_of, history_of, landed, small_season, within }
 import ./season { Terms }
 import ./treaty { bargain }
-
-fn archive_of(season: Season) -> Archive {
-  var archive = Archive(season.known_on)
-  archive.add(season)
-  archive
-}
 
 test "each fleet has what it hid, what it's hurried over and what it gives up" {
   // It closed on day 110, and would have on day 105. Calder's last figure was corrected downward.

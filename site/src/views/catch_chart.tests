@@ -1,7 +1,7 @@
 import test_tabs { css, open_tab }
-import ../model {
-  closure, counted, day, exempt, heights, is_across, reported, tonnes_in, whole_season,
-}
+import ../histories { day, whole_season }
+import ../model { closure, counted, exempt, reported }
+import ../page_helpers { heights, is_across, tonnes_in }
 import ../records { Entry, Logbook, NoSubstitute, Records }
 import ../rules/landing { Figure }
 

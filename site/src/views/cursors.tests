@@ -1,5 +1,5 @@
 import test_tabs { BrowserTab, open_tab, wait }
-import ../model { day }
+import ../histories { day }
 import ../records { Logbook, NoSubstitute, Records }
 
 with test_tabs

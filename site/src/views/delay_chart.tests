@@ -1,5 +1,6 @@
 import test_tabs { css, open_tab }
-import ../model { day, in_hindsight, point_across, whole_season }
+import ../histories { day, in_hindsight, whole_season }
+import ../page_helpers { point_across }
 
 with test_tabs
 

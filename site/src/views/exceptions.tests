@@ -1,5 +1,6 @@
 import test_tabs { css, open_tab }
-import ../model { chosen, in_hindsight, the_box }
+import ../histories { in_hindsight }
+import ../page_helpers { chosen, the_box }
 
 with test_tabs
 

@@ -1,5 +1,7 @@
 import test_tabs { css, open_tab }
-import ../model { day, reported, rounds_to, shares, tonnes_in, unreported, whole_season }
+import ../histories { day, whole_season }
+import ../model { reported, rounds_to, shares, unreported }
+import ../page_helpers { tonnes_in }
 import ../rules/calendar { year_of }
 import ../rules/invent { invent }
 

@@ -1,5 +1,5 @@
 import test_tabs { css, open_tab }
-import ../model { day, whole_season }
+import ../histories { day, whole_season }
 import ../rules/calendar { date_of }
 
 with test_tabs

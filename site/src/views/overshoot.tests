@@ -1,8 +1,7 @@
 import test_tabs { css, open_tab }
-import ../model {
-  closure, day, over_without_closing, overshoot, reported, tonnes_in, under_without_closing,
-  whole_season,
-}
+import ../histories { day, over_without_closing, under_without_closing, whole_season }
+import ../model { closure, overshoot, reported }
+import ../page_helpers { tonnes_in }
 
 with test_tabs
 

@@ -1,8 +1,7 @@
 import test_tabs { BrowserTab, css, open_tab, wait }
-import ../model {
-  closure, counted, day, heights, in_hindsight, last_point, over_without_closing, overshoot,
-  reported, the_box, under_without_closing, whole_season,
-}
+import ../histories { day, in_hindsight, over_without_closing, under_without_closing, whole_season }
+import ../model { closure, counted, overshoot, reported }
+import ../page_helpers { heights, last_point, the_box }
 
 with test_tabs
 

@@ -1,7 +1,7 @@
 import test_tabs { BrowserTab, css, open_tab }
-import ../model { day }
+import ../histories { Linkable, Year, day }
 import ../bookmark { Bookmark }
-import ../rules/samples { Linkable, ShortDraft }
+import ../rules/samples { ShortDraft }
 
 with test_tabs
 
@@ -89,8 +89,6 @@ test "a season is provisional from its opening, before the treaty counts any" {
   tab.type("Date fished", "2007-01-01")
   expect not tab.screen().lower_ascii().contains("provisional")
 }
-
-type Year = Int where 2006 <= it <= 2025
 
 // How many days after a season's opening. This reaches a little past the end of the next year.
 type Age = Int where 0 <= it <= 800

@@ -1,5 +1,7 @@
 import test_tabs { BrowserTab, css, open_tab, wait }
-import ../model { chosen, day, in_hindsight, overshoot, the_box, whole_season }
+import ../histories { day, in_hindsight, whole_season }
+import ../model { overshoot }
+import ../page_helpers { chosen, the_box }
 
 with test_tabs
 

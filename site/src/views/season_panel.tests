@@ -1,7 +1,7 @@
 import test_tabs { BrowserTab, css, open_blank_tab, open_tab }
-import ../model {
-  closure, day, is_across, is_up, last_point, point_across, reported, tonnes_in, whole_season,
-}
+import ../histories { day, whole_season }
+import ../model { closure, reported }
+import ../page_helpers { is_across, is_up, last_point, point_across, tonnes_in }
 
 with test_tabs
 

@@ -1,5 +1,5 @@
 import test_tabs { BrowserTab, css, open_tab }
-import ../model { day, in_hindsight }
+import ../histories { day, in_hindsight }
 import ../records { Entry, Logbook, NoSubstitute, Records }
 import ../rules/landing { Figure }
 import ../rules/season { Terms }

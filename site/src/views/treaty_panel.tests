@@ -1,13 +1,13 @@
 import test_tabs { BrowserTab, css, open_tab }
-import ../model {
-  closure, day, in_hindsight, over_without_closing, overshoot, the_box, tonnes_in,
-  under_without_closing, whole_season,
+import ../histories {
+  Linkable, Year, day, in_hindsight, over_without_closing, under_without_closing, whole_season,
 }
+import ../model { closure, overshoot }
+import ../page_helpers { the_box, tonnes_in }
 import ../records { Entry, Logbook, NoSubstitute, Records }
 import ../rules/calendar { date_of, day_of, short_date }
 import ../rules/invent { invent }
 import ../rules/landing { Figure }
-import ../rules/samples { Linkable }
 import ../rules/season { Terms }
 
 with test_tabs
@@ -137,7 +137,6 @@ test "the comparison says so when a season that it counts still has reports out"
   expect tab.has_text(css(".treaty"), "Reports are still out for 2006.")
 }
 
-type Year = Int where 2006 <= it <= 2025
 type Wait = Int where 0 <= it <= 150
 type Proposed = Int where 0 <= it <= 90
 
