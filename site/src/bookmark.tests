@@ -70,12 +70,12 @@ test read_clause {
 }
 
 test "any draft and rival are read back from their address" (
-  terms: ShortDraft,
+  short: ShortDraft,
   other: ShortDraft?,
   covers: (Bool, Bool),
 ) {
   bookmark = Bookmark {
-    draft: terms.draft(covers: covers.0),
+    draft: short.draft(covers: covers.0),
     rival: other?.draft(covers: covers.1),
   }
 

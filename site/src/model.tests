@@ -4,6 +4,29 @@ import ./rules/fleet { Fleet }
 import ./rules/landing { Landing }
 import ./rules/season { Season }
 
+// The model's own shape for a draft. `deadlines` has the days that each fleet is allowed, in the
+// order of `Fleet.all`, or none for one that reports as it really did.
+pub data PlainDraft { deadlines: [Int?; Fleet.all.size], covers_corrections: Bool = false }
+
+// What really happened.
+pub const no_draft = PlainDraft { deadlines: [none; Fleet.all.size] }
+
+pub fn all_within(days: Int) -> PlainDraft { PlainDraft { deadlines: [days; Fleet.all.size] } }
+
+pub fn PlainDraft.giving(self, fleet: Fleet, days: Int?) -> PlainDraft {
+  var changed = self
+  changed.deadlines[Int(fleet)] = days
+  changed
+}
+
+pub fn PlainDraft.exempting(self, fleet: Fleet) -> PlainDraft { @giving(fleet, none) }
+
+pub fn PlainDraft.covering_corrections(self) -> PlainDraft {
+  PlainDraft { ..self, covers_corrections: true }
+}
+
+fn PlainDraft.deadline(self, fleet: Fleet) -> Int? { @deadlines[Int(fleet)] }
+
 pub fn weight(landing: Landing, known: Int) -> Int {
   var tonnes = 0
   for figure in [landing.report] + landing.corrections {
@@ -19,40 +42,29 @@ pub fn reported(season: Season, fished: Int, known: Int, fleet: Fleet? = none) -
     .sum(it => weight(it, known))
 }
 
-// The fleets that have a deadline of their own. One that's exempt has longer than any report takes.
-pub type Exceptions = List<(Fleet, Int)>
-pub const exempt = 9999
-
-pub fn allowed(fleet: Fleet, deadline: Int, except: Exceptions) -> Int {
-  except.last_where(it => it.0 == fleet)?.1 else deadline
-}
-
 // Adds up every report that had been received by the date known, and would have been in by `today`.
-// If the deadline `covers` corrections, one that's due has its newest figure.
-pub fn counted(
-  season: Season,
-  today: Int,
-  known: Int,
-  deadline: Int = 9999,
-  except: Exceptions = [],
-  covers: Bool = false,
-) -> Int {
+// If the draft covers corrections, one that's due has its newest figure.
+pub fn counted(season: Season, today: Int, known: Int, draft: PlainDraft = no_draft) -> Int {
   season.landings.sum(it => {
-    is_due =
-      today - it.fished >= allowed(it.fleet, deadline, except) and it.report.received <= known
-    if is_due and covers { return weight(it, known) }
+    is_due = draft.deadline(it.fleet) is some(days)
+      and today - it.fished >= days
+      and it.report.received <= known
+    if is_due and draft.covers_corrections { return weight(it, known) }
     weight(it, if is_due { max(today, it.report.received) } else { today })
   })
 }
 
 // The most that's counted on a day if corrections are covered, and each fleet may be given longer.
-fn most_counted(season: Season, today: Int, known: Int, deadline: Int, except: Exceptions) -> Int {
+fn most_counted(season: Season, today: Int, known: Int, draft: PlainDraft) -> Int {
   really = counted(season, today, known)
   really + Fleet.all.sum(fleet => {
+    shortest = draft.deadline(fleet) else return 0
+
     // A deadline that's longer than the season so far is the same as none.
     var most = really
-    for days in allowed(fleet, deadline, except)..=min(90, today - season.terms.opens) {
-      most = max(most, counted(season, today, known, except: [(fleet, days)], covers: true))
+    for days in shortest..=min(90, today - season.terms.opens) {
+      alone = no_draft.giving(fleet, days).covering_corrections()
+      most = max(most, counted(season, today, known, draft: alone))
     }
 
     most - really
@@ -60,18 +72,12 @@ fn most_counted(season: Season, today: Int, known: Int, deadline: Int, except: E
 }
 
 // Walks through the season a day at a time.
-pub fn closure(
-  season: Season,
-  known: Int,
-  deadline: Int = 9999,
-  except: Exceptions = [],
-  covers: Bool = false,
-) -> Int? {
+pub fn closure(season: Season, known: Int, draft: PlainDraft = no_draft) -> Int? {
   for today in season.terms.opens..=min(season.terms.ends, known) {
-    total = if covers {
-      most_counted(season, today, known, deadline, except)
+    total = if draft.covers_corrections {
+      most_counted(season, today, known, draft)
     } else {
-      counted(season, today, known, deadline: deadline, except: except)
+      counted(season, today, known, draft: draft)
     }
 
     if total >= season.terms.quota { return today }
@@ -80,49 +86,30 @@ pub fn closure(
   none
 }
 
-pub fn overshoot(
-  season: Season,
-  known: Int,
-  deadline: Int = 9999,
-  except: Exceptions = [],
-  covers: Bool = false,
-) -> Int {
-  last_day = closure(season, known, deadline: deadline, except: except, covers: covers)
-    else season.terms.ends
-  max(reported(season, last_day, known) - season.terms.quota, 0)
+pub fn overshoot(season: Season, known: Int, draft: PlainDraft = no_draft) -> Int {
+  fished_until = closure(season, known, draft: draft) else season.terms.ends
+  max(reported(season, fished_until, known) - season.terms.quota, 0)
 }
 
 // A fleet's tonnes unseen at closure, reports hurried, tonnes given up and cost if exempt, over the
 // seasons that had ended.
-pub fn fleet_figures(
-  history: [Season],
-  known: Int,
-  fleet: Fleet,
-  deadline: Int,
-  except: Exceptions,
-  covers: Bool,
-) -> List<Int> {
+pub fn fleet_figures(history: [Season], known: Int, fleet: Fleet, draft: PlainDraft) -> List<Int> {
   var unseen = 0, hurried = 0, given_up = 0, if_exempt = 0
   for season in history {
     closed = closure(season, known) else season.terms.ends
     if known < closed { continue }
-    would_close = closure(season, known, deadline: deadline, except: except, covers: covers)
-      else season.terms.ends
+    would_close = closure(season, known, draft: draft) else season.terms.ends
     caught = reported(season, closed, known, fleet: fleet)
     unseen += caught - reported(season, closed, closed, fleet: fleet)
     given_up += caught - reported(season, would_close, known, fleet: fleet)
-    hurried += season.landings.count(it => {
-      it.fleet == fleet
-        and it.fished + allowed(fleet, deadline, except) < it.report.received <= known
-    })
+    if draft.deadline(fleet) is some(days) {
+      hurried += season.landings.count(
+        it => it.fleet == fleet and it.fished + days < it.report.received <= known
+      )
+    }
 
-    if_exempt += overshoot(
-      season,
-      known,
-      deadline: deadline,
-      except: except + [(fleet, exempt)],
-      covers: covers,
-    ) - overshoot(season, known, deadline: deadline, except: except, covers: covers)
+    if_exempt += overshoot(season, known, draft: draft.exempting(fleet))
+      - overshoot(season, known, draft: draft)
   }
 
   [unseen, hurried, given_up, if_exempt]

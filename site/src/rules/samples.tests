@@ -1,6 +1,6 @@
 // Seasons for the tests of the rules: one that's small enough to work out by hand, and any number
 // that are generated.
-import ../model { Exceptions, exempt }
+import ../model { PlainDraft, all_within }
 import ./archive { Archive }
 import ./draft { Draft }
 import ./fleet { Fleet }
@@ -79,15 +79,15 @@ pub fn ShortDraft.draft(self, covers: Bool = false) -> Draft {
   draft
 }
 
-// Its exceptions, as the slow model takes them.
-pub fn ShortDraft.exceptions(self) -> Exceptions {
-  var except: Exceptions = []
+// The same draft, as the slow model takes it.
+pub fn ShortDraft.plain(self, covers: Bool = false) -> PlainDraft {
+  var draft = all_within(@general)
   for at, fleet in Fleet.all {
-    if @clauses[at] is :own(days) { except.push((fleet, days)) }
-    if @clauses[at] is :exempt { except.push((fleet, exempt)) }
+    if @clauses[at] is :own(days) { draft = draft.giving(fleet, days) }
+    if @clauses[at] is :exempt { draft = draft.exempting(fleet) }
   }
 
-  except
+  if covers { draft.covering_corrections() } else { draft }
 }
 
 // Four seasons in a row, from 1970 to 1973, which is one more than delays are learned from.

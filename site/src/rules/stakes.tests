@@ -51,10 +51,10 @@ test "exempting a fleet is measured against the rest of the draft, and costs not
 test "the fleets' figures add up to the treaty's" (
   samples: [List<Sample>; 4],
   known: Known,
-  terms: ShortDraft,
+  short: ShortDraft,
   covers: Bool,
 ) {
-  (archive, draft) = (history_of(samples).as_of(known), terms.draft(covers: covers))
+  (archive, draft) = (history_of(samples).as_of(known), short.draft(covers: covers))
   (overall, whole) = (stakes(archive, draft).overall, bargain(archive, draft))
   expect (overall.reports, overall.hurried) == (whole.reports, whole.hurried)
   expect overall.gives_up == archive.seasons
@@ -65,14 +65,14 @@ test "the fleets' figures add up to the treaty's" (
 test "each fleet's figures are the slow model's" (
   samples: [List<Sample>; 4],
   known: Known,
-  terms: ShortDraft,
+  short: ShortDraft,
   covers: Bool,
 ) {
   history = history_of(samples)
-  (archive, draft) = (history.as_of(known), terms.draft(covers: covers))
+  (archive, draft) = (history.as_of(known), short.draft(covers: covers))
   (found, costs) = (stakes(archive, draft).fleets, costs_of_exempting(archive, draft))
   for at, fleet in Fleet.all {
     expect [found[at].unseen, found[at].hurried, found[at].gives_up, costs[at]]
-      == fleet_figures(history.seasons, known, fleet, terms.general, terms.exceptions(), covers)
+      == fleet_figures(history.seasons, known, fleet, short.plain(covers: covers))
   }
 }

@@ -38,12 +38,12 @@ test "each day's tally is the whole catch as it was known that day" (samples: Li
 test "later reports never move a replayed closure back" (
   samples: List<Sample>,
   a: Few,
-  terms: ShortDraft,
+  short: ShortDraft,
 ) {
   season = season_of(samples)
-  if closing_day(season.as_of(105 + a), terms.draft()) is some(early) {
+  if closing_day(season.as_of(105 + a), short.draft()) is some(early) {
     expect early <= 105 + a
-    expect (closing_day(season, terms.draft()) else 999) <= early
+    expect (closing_day(season, short.draft()) else 999) <= early
   }
 }
 
@@ -57,7 +57,7 @@ test "each fleet's reports are brought forward to its own deadline, or not at al
 
 test "tightening one fleet's deadline, or ending its exemption, never closes a season later" (
   samples: List<Sample>,
-  terms: ShortDraft,
+  short: ShortDraft,
   fleet: Fleet,
   days: Few,
   slack: Few,
@@ -66,7 +66,7 @@ test "tightening one fleet's deadline, or ending its exemption, never closes a s
 ) {
   season = season_of(samples).as_of(110 + 2 * wait)
   closures = [Clause.own(days), :own(days + slack), :exempt].map(
-    clause => closing_day(season, terms.draft(covers: covers).with_clause(fleet, clause)) else 999
+    clause => closing_day(season, short.draft(covers: covers).with_clause(fleet, clause)) else 999
   )
   expect closures == closures.sorted()
 }
@@ -83,20 +83,13 @@ test "a deadline that covers corrections books the newest figure once, from that
 
 test "each day's tally under a draft is the slow model's" (
   samples: List<Sample>,
-  terms: ShortDraft,
+  short: ShortDraft,
   covers: Bool,
   wait: Few,
 ) {
   (season, known) = (season_of(samples), 105 + 3 * wait)
-  for day, total in tally(season.as_of(known), terms.draft(covers: covers))[..min(20, known - 99)] {
-    expect total == counted(
-      season,
-      100 + day,
-      known,
-      deadline: terms.general,
-      except: terms.exceptions(),
-      covers: covers,
-    )
+  for day, total in tally(season.as_of(known), short.draft(covers: covers))[..min(20, known - 99)] {
+    expect total == counted(season, 100 + day, known, draft: short.plain(covers: covers))
   }
 }
 
@@ -129,10 +122,10 @@ test "a lower weight does delay a closure that no looser draft would bring soone
 
 test "a closure under a draft that covers corrections is the slow model's" (
   samples: List<Sample>,
-  terms: ShortDraft,
+  short: ShortDraft,
   wait: Few,
 ) {
   (season, known) = (season_of(samples), 105 + 3 * wait)
-  expect closing_day(season.as_of(known), terms.draft(covers: true))
-    == closure(season, known, deadline: terms.general, except: terms.exceptions(), covers: true)
+  expect closing_day(season.as_of(known), short.draft(covers: true))
+    == closure(season, known, draft: short.plain(covers: true))
 }

@@ -1,6 +1,6 @@
 import test_tabs { css, open_tab }
 import ../histories { day, whole_season }
-import ../model { closure, counted, exempt, reported }
+import ../model { all_within, closure, counted, reported }
 import ../page_helpers { heights, is_across, tonnes_in }
 import ../records { Entry, Logbook, NoSubstitute, Records }
 import ../rules/landing { Figure }
@@ -36,12 +36,12 @@ test "on any day, the estimate's band reaches the figure that's given for that d
 
 test "the two tallies are what was on the books each day, with and without the deadline" {
   (season, known) = (whole_season(2021), day("2021-08-14"))
-  closed = closure(season, known, deadline: 21) else panic("it never closes")
+  closed = closure(season, known, draft: all_within(21)) else panic("it never closes")
   tab = open_tab("/?deadline=21")
   expect heights(tab, "#catch-plot .tally:not(.replay)")
     == each_day(today => counted(season, today, known))
   expect heights(tab, "#catch-plot .tally.replay")
-    == each_day(today => counted(season, today, known, deadline: 21))[..closed
+    == each_day(today => counted(season, today, known, draft: all_within(21)))[..closed
       + 1
       - season.terms.opens]
 }
@@ -94,10 +94,10 @@ test "the axes and the handles are labeled with what they mark" {
 
 test "the replayed tally and its closure follow each fleet's own deadline" {
   (season, known) = (whole_season(2021), day("2021-08-14"))
-  except: List<(Fleet, Int)> = [(:meridian, 14), (:norvik, exempt)]
-  closed = closure(season, known, deadline: 30, except: except) else panic("it never closes")
+  draft = all_within(30).giving(:meridian, 14).exempting(:norvik)
+  closed = closure(season, known, draft: draft) else panic("it never closes")
   tab = open_tab("/?deadline=30&meridian=14&norvik=exempt")
-  books = each_day(today => counted(season, today, known, deadline: 30, except: except))
+  books = each_day(today => counted(season, today, known, draft: draft))
   expect heights(tab, "#catch-plot .tally.replay") == books[..closed + 1 - season.terms.opens]
   expect tab.texts(css(".would-close")) == ["Would close {short_date(closed)}"]
 }

@@ -49,9 +49,9 @@ test "a report is late against its own fleet's deadline, and an exempt fleet's n
 
   tab.type("Tessaly's deadline", "35 days")
   tab.type("Skerry's deadline", "0 days")
-  allowed = [0, 7, 7, 35, 9999]
-  slow =
-    whole_season(2021).landings.count(it => it.report.received > it.fished + allowed[Int(it.fleet)])
+  allowed: List<Int?> = [0, 7, 7, 35, none]
+  slow = whole_season(2021).landings
+    .count(it => allowed[Int(it.fleet)] is some(limit) and it.report.received > it.fished + limit)
   expect tab.has_text(css(".delays"), " {slow} of the 462 received")
 }
 

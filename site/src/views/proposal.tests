@@ -1,6 +1,6 @@
 import test_tabs { BrowserTab, css, open_tab, wait }
 import ../histories { day, in_hindsight, over_without_closing, under_without_closing, whole_season }
-import ../model { closure, counted, overshoot, reported }
+import ../model { all_within, closure, counted, overshoot, reported }
 import ../page_helpers { heights, last_point, the_box }
 
 with test_tabs
@@ -8,8 +8,8 @@ with test_tabs
 test "a deadline's closure and overshoot come from the reports received by the date known" {
   (date, deadline) = (each("2021-08-14", "2024-01-01"), each(0, 30))
   (season, known) = (whole_season(2021), day(date))
-  closed = closure(season, known, deadline: deadline) else panic("it never closes")
-  left = overshoot(season, known, deadline: deadline)
+  closed = closure(season, known, draft: all_within(deadline)) else panic("it never closes")
+  left = overshoot(season, known, draft: all_within(deadline))
   spared = overshoot(season, known) - left
 
   tab = open_tab("/")
@@ -30,7 +30,7 @@ test "a deadline's closure and overshoot come from the reports received by the d
 }
 
 test "a replay doesn't use reports that were still out, though a deadline would have brought them" {
-  expect closure(whole_season(2021), day("2026-12-31"), deadline: 7) is some(it)
+  expect closure(whole_season(2021), day("2026-12-31"), draft: all_within(7)) is some(it)
     and it < day("2021-07-23")
   tab = open_tab("/")
   tab.type("Date known", "2021-07-23")
@@ -40,7 +40,8 @@ test "a replay doesn't use reports that were still out, though a deadline would 
 
 test "a deadline that's too loose to matter changes nothing" {
   season = whole_season(2006)
-  expect closure(season, day("2021-08-14"), deadline: 90) == closure(season, day("2021-08-14"))
+  expect closure(season, day("2021-08-14"), draft: all_within(90))
+    == closure(season, day("2021-08-14"))
   tab = open_tab("/")
   tab.click("Zoom into 2006")
   tab.type("Reporting deadline", "90")
@@ -50,7 +51,7 @@ test "a deadline that's too loose to matter changes nothing" {
 
 test "a replay says that there's no closure only once the season is over and its reports are in" {
   season = whole_season(2009, history: under_without_closing)
-  expect closure(season, day("2026-12-31"), deadline: 7) is none
+  expect closure(season, day("2026-12-31"), draft: all_within(7)) is none
 
   (known, verdict) = each(
     ("2009-12-30", "Too soon to say"),
@@ -70,7 +71,7 @@ test "it's too soon to say on the first day of the record, when nothing is thoug
 
 test "a deadline can close a season that really stayed open" {
   season = whole_season(2023, history: over_without_closing)
-  closed = closure(season, day("2024-12-31"), deadline: 7) else panic("it never closes")
+  closed = closure(season, day("2024-12-31"), draft: all_within(7)) else panic("it never closes")
   tab = open_tab("/?history={over_without_closing}&fished=2023-12-31&known=2024-12-31")
   expect tab.texts(css(".proposal .headline"))
     == ["Closes {short_date(closed)} instead of staying open"]
@@ -94,7 +95,7 @@ test "a replay that doesn't close names the last day that it judged, and is unde
       tab.type("Date known slider", "{known}")
       judged = min(known, season.terms.ends)
       expect tab.has_text(css(".effect"), "the quota by {short_date(judged)}")
-        == (closure(season, known, deadline: deadline) is none)
+        == (closure(season, known, draft: all_within(deadline)) is none)
     }
   }
 }
@@ -153,7 +154,7 @@ test "both closing dates follow the date known, and are marked while reports are
 
 test "a rival can close a season that the draft doesn't, or leave one open" {
   (season, known) = (whole_season(2023, history: over_without_closing), day("2024-02-20"))
-  closed = closure(season, known, deadline: 0) else panic("it never closes")
+  closed = closure(season, known, draft: all_within(0)) else panic("it never closes")
   tab = open_tab(
     "/?history={over_without_closing}&fished=2023-12-31&known=2024-02-20&deadline=90&rival=0"
   )
@@ -196,7 +197,12 @@ test "only the corrections received by the date known are covered, in the words 
   (season, known) = (whole_season(2021), day("2021-08-14"))
   expect heights(tab, "path.replay") == List.filled_by(
     186,
-    at => counted(season, season.terms.opens + at, known, deadline: 7, covers: true),
+    at => counted(
+      season,
+      season.terms.opens + at,
+      known,
+      draft: all_within(7).covering_corrections(),
+    ),
   )
 
   tab.click(the_box)
@@ -236,8 +242,12 @@ test "covering corrections can close a season that really stayed open" {
 // later.
 test "ending an exemption doesn't delay a closure, even for a fleet that overstates its catch" {
   season = whole_season(2007)
-  expect counted(season, day("2007-06-18"), day("2026-12-31"), deadline: 7, covers: true)
-    < season.terms.quota
+  expect counted(
+    season,
+    day("2007-06-18"),
+    day("2026-12-31"),
+    draft: all_within(7).covering_corrections(),
+  ) < season.terms.quota
 
   tab = open_tab("/?known=2026-12-31&fished=2007-12-31&deadline=7&norvik=exempt&corrections=yes")
   expect verdicts(tab) == ["Closes 18 Jun"]

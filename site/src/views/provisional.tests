@@ -105,7 +105,7 @@ test "a figure that's shown without the word provisional is the one that the rec
   history: Linkable,
   year: Year,
   age: Age,
-  terms: ShortDraft,
+  short: ShortDraft,
   covers: Bool,
 ) {
   set_time_limit(120s)
@@ -114,7 +114,7 @@ test "a figure that's shown without the word provisional is the one that the rec
     history,
     known,
     fished: day("{year}-12-31"),
-    draft: terms.draft(covers: covers),
+    draft: short.draft(covers: covers),
   }
 
   tab = open_tab("/{link.address()}")

@@ -1,6 +1,6 @@
 import test_tabs { BrowserTab, css, open_tab, wait }
 import ../histories { day, in_hindsight, whole_season }
-import ../model { overshoot }
+import ../model { all_within, overshoot }
 import ../page_helpers { chosen, the_box }
 
 with test_tabs
@@ -56,8 +56,8 @@ test "both drafts follow the date known, with a warning while reports are out" {
 
 test "both drafts follow the history" {
   (season, known) = (whole_season(2006, history: 2), day("2007-03-01"))
-  draft = overshoot(season, known, deadline: 30)
-  rival = overshoot(season, known, deadline: 3, except: [(:tessaly, 20)])
+  draft = overshoot(season, known, draft: all_within(30))
+  rival = overshoot(season, known, draft: all_within(3).giving(:tessaly, 20))
   tab = open_tab("/?known=2007-03-01&deadline=30&rival=3&rival-tessaly=20")
   tab.click("Invent another history")
   expect row(tab, "Overshoot")

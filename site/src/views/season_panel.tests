@@ -1,6 +1,6 @@
 import test_tabs { BrowserTab, css, open_blank_tab, open_tab }
 import ../histories { day, whole_season }
-import ../model { closure, reported }
+import ../model { all_within, closure, reported }
 import ../page_helpers { is_across, is_up, last_point, point_across, tonnes_in }
 
 with test_tabs
@@ -45,7 +45,7 @@ test "the heading doesn't speak of fishing that's still to come" {
 
 test "the quota, the closures and the cursors are drawn where they belong" {
   tab = open_tab("/?fished=2021-04-02")
-  would_close = closure(whole_season(2021), day("2021-08-14"), deadline: 7) else 0
+  would_close = closure(whole_season(2021), day("2021-08-14"), draft: all_within(7)) else 0
   expect tab.attribute(css("#catch-plot .hatched"), "viewBox") == "0 -25200 364 25200"
   for marker in [".quota", ".closure", ".would-close"] {
     expect is_up(tab, marker, "#catch-plot", 18_000.0 / 25_200.0)

@@ -2,7 +2,7 @@ import test_tabs { BrowserTab, css, open_tab }
 import ../histories {
   Linkable, Year, day, in_hindsight, over_without_closing, under_without_closing, whole_season,
 }
-import ../model { closure, overshoot }
+import ../model { all_within, closure, no_draft, overshoot }
 import ../page_helpers { the_box, tonnes_in }
 import ../records { Entry, Logbook, NoSubstitute, Records }
 import ../rules/calendar { date_of, day_of, short_date }
@@ -18,13 +18,12 @@ test "the totals cover the seasons that had ended, and leave out the one that's 
   tab.type("Date known", "2008-06-01")
   tab.type("Treaty deadline", "10")
   expect tab.has_text(css(".treaty"), "2 seasons had ended by 1 Jun 2008.")
+  drafts = [0, 3, 7, 14, 21, 30, 45, 60, 90].map(limit => all_within(limit)) + [no_draft]
   expect tab.texts(css(".remaining")).map(it => tonnes_in(it))
-    == [0, 3, 7, 14, 21, 30, 45, 60, 90, 9999].map(
-      limit => seasons.sum(it => overshoot(it, known, deadline: limit))
-    )
+    == drafts.map(draft => seasons.sum(it => overshoot(it, known, draft: draft)))
 
   actual = seasons.sum(it => overshoot(it, known))
-  spared = actual - seasons.sum(it => overshoot(it, known, deadline: 10))
+  spared = actual - seasons.sum(it => overshoot(it, known, draft: all_within(10)))
   share = (100.0 * F64(spared) / F64(actual)).to_fixed(0)
   expect tab.texts(css(".treaty .headline"))
     == ["{spared.with_commas()} t less overshoot, or {share}% of it"]
@@ -45,8 +44,8 @@ test "the table has a row for each of them, which leads to that season" {
     "{season.terms.quota.with_commas()} t",
     short_date(closure(season, known) else 0),
     "{overshoot(season, known).with_commas()} t",
-    short_date(closure(season, known, deadline: 7) else 0),
-    "{overshoot(season, known, deadline: 7).with_commas()} t",
+    short_date(closure(season, known, draft: all_within(7)) else 0),
+    "{overshoot(season, known, draft: all_within(7)).with_commas()} t",
   ]
 
   tab.click("Show 2006")
@@ -80,22 +79,23 @@ test "a season that never reaches its quota is counted from its last day" {
 
 test "the totals include the overshoot of a season that never closed" {
   (seasons, known) = (invent(over_without_closing).seasons[..18].list(), day("2024-06-01"))
-  (actual, replayed) = (overshoot(seasons[17], known), overshoot(seasons[17], known, deadline: 7))
-  closed = closure(seasons[17], known, deadline: 7) else panic("it never closes")
+  (actual, replayed) =
+    (overshoot(seasons[17], known), overshoot(seasons[17], known, draft: all_within(7)))
+  closed = closure(seasons[17], known, draft: all_within(7)) else panic("it never closes")
   expect actual > replayed > 0
 
   tab = open_tab("/?history={over_without_closing}&known=2024-06-01")
   expect tab.texts(css(".season-table tbody tr"))[0]
     == "2023 23,000 t Never {actual.with_commas()} t {short_date(closed)} {replayed} t"
   remaining = tab.texts(css(".remaining")).map(it => tonnes_in(it))
-  expect remaining[2] == seasons.sum(it => overshoot(it, known, deadline: 7))
+  expect remaining[2] == seasons.sum(it => overshoot(it, known, draft: all_within(7)))
   expect remaining[9] == seasons.sum(it => overshoot(it, known))
 }
 
 test "the table doesn't say that a replay never closes while reports are still out" {
   season = whole_season(2023, history: over_without_closing)
-  expect closure(season, day("2023-12-31"), deadline: 7) is none
-  expect closure(season, day("2024-12-31"), deadline: 7) is not none
+  expect closure(season, day("2023-12-31"), draft: all_within(7)) is none
+  expect closure(season, day("2024-12-31"), draft: all_within(7)) is not none
 
   tab = open_tab("/?history={over_without_closing}&known=2023-12-31")
   expect tab.texts(css(".season-table tbody tr"))[0] == "2023 23,000 t Never 0 t Too soon 0 t"
@@ -105,10 +105,10 @@ test "the table follows the deadline, and sorts closures by how early in the yea
   (seasons, known) = (invent(1).seasons[..15].list(), day("2021-03-01"))
   tab = open_tab("/?known=2021-03-01")
   tab.type("Treaty deadline", "30")
-  (column, deadline, cell) = each(("Closed", 9999, 3), ("Would close", 30, 5))
+  (column, draft, cell) = each(("Closed", no_draft, 3), ("Would close", all_within(30), 5))
   tab.click(column)
   closures = seasons
-    .map(it => closure(it, known, deadline: deadline) else panic("it never closes"))
+    .map(it => closure(it, known, draft: draft) else panic("it never closes"))
     .sorted_by(closed => (date_of(closed).month, date_of(closed).day))
   expect tab.texts(css(".season-table tbody tr > :nth-child({cell})"))
     == closures.map(it => short_date(it))
@@ -128,7 +128,7 @@ test "a bar is as long as the overshoot that remains" {
 test "the comparison says so when a season that it counts still has reports out" {
   (season, closed) = (whole_season(2006), day("2006-08-10"))
   saved = [closed, day("2007-12-31")].map(
-    known => overshoot(season, known) - overshoot(season, known, deadline: 7)
+    known => overshoot(season, known) - overshoot(season, known, draft: all_within(7))
   )
   expect saved == [50, 2458]
 
@@ -149,8 +149,8 @@ test "wherever a replay is shown, it's marked if later reports will move it, and
   set_time_limit(120s)
   (season, hindsight) = (whole_season(year, history: history), day("2026-12-31"))
   known = (closure(season, hindsight) else season.terms.ends) + wait
-  will_move =
-    closure(season, known, deadline: deadline) != closure(season, hindsight, deadline: deadline)
+  will_move = closure(season, known, draft: all_within(deadline))
+    != closure(season, hindsight, draft: all_within(deadline))
 
   tab = open_tab(
     "/?history={history}&fished={year}-12-31&known={date_of(known)}&deadline={deadline}"
