@@ -1,7 +1,7 @@
 import test_tabs { css, open_tab }
 import ../histories { day, whole_season }
 import ../model { all_within, closure, counted, reported }
-import ../page_helpers { heights, is_across, tonnes_in }
+import ../page_helpers { heights, is_across, is_up, last_point, tonnes_in }
 import ../records { Entry, Logbook, NoSubstitute, Records }
 import ../rules/landing { Figure }
 
@@ -140,4 +140,47 @@ test "no cursor can reach the Quota label, and no number on the axis runs into i
     numbers = tab.bounding_boxes(css("#catch-plot .gridline span"))
     expect numbers.size >= 5 and not numbers.any(it => it.overlaps(label))
   }
+}
+
+test "the chart stacks the fleets up to the reported catch, with the estimate on top" {
+  tab = open_tab("/")
+  (season, known) = (whole_season(2021), day("2021-08-14"))
+  expect last_point(tab, "#catch-plot .fleet-skerry")
+    == (225, reported(season, known, known, fleet: :skerry))
+  expect last_point(tab, "#catch-plot .fleet-meridian") == (225, reported(season, known, known))
+  expect last_point(tab, "#catch-plot .excess") == (225, reported(season, known, known))
+  expect last_point(tab, "#catch-plot .estimate")
+    == (225, tonnes_in(tab.texts(css(".figures dd"))[2]))
+
+  // The tally is of what had been received on each day, and not of what had been fished.
+  tally = tab.attribute(css("#catch-plot .tally:not(.replay)"), "d") else ""
+  expect tally.contains(" L204,{reported(season, known, day("2021-07-24"))} ")
+}
+
+test "the quota, the closures and the cursors are drawn where they belong" {
+  tab = open_tab("/?fished=2021-04-02")
+  would_close = closure(whole_season(2021), day("2021-08-14"), draft: all_within(7)) else 0
+  expect tab.attribute(css("#catch-plot .hatched"), "viewBox") == "0 -25200 364 25200"
+  for marker in [".quota", ".closure", ".would-close"] {
+    expect is_up(tab, marker, "#catch-plot", 18_000.0 / 25_200.0)
+  }
+
+  expect is_across(tab, ".closure", "#catch-plot", 204.0 / 364.0)
+  expect is_across(tab, ".would-close", "#catch-plot", F64(would_close - day("2021-01-01")) / 364.0)
+  expect is_across(tab, "#catch-plot .known", "#catch-plot", 225.0 / 364.0)
+  expect is_across(tab, "#catch-plot .fished", "#catch-plot", 0.25)
+  expect is_across(tab, ".delays .fished", ".delays .plot", 0.25)
+  expect is_up(tab, ".delays .deadline", ".delays .plot", 7.0 / 120.0)
+}
+
+test "the closure shows from the day that the tally reaches the quota" {
+  season = whole_season(2021)
+  expect reported(season, season.terms.ends, day("2021-07-23")) < season.terms.quota
+  expect reported(season, season.terms.ends, day("2021-07-24")) >= season.terms.quota
+
+  tab = open_tab("/")
+  tab.type("Date known", "2021-07-24")
+  expect tab.texts(css(".closed")) == ["Closed 24 Jul"]
+  tab.type("Date known", "2021-07-23")
+  expect tab.count(css(".closure, .closed")) == 0
 }

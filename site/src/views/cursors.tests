@@ -1,8 +1,31 @@
-import test_tabs { BrowserTab, open_tab, wait }
+import test_tabs { BrowserTab, css, open_tab, wait }
 import ../histories { day }
 import ../records { Logbook, NoSubstitute, Records }
 
 with test_tabs
+
+test "a cursor's slider and its date follow each other" {
+  tab = open_tab("/")
+  tab.type("Date known slider", "{day("2012-02-29")}")
+  expect tab.value("Date known") == "2012-02-29"
+  tab.type("Date fished", "2010-05-06")
+  expect tab.value("Date fished slider") == "{day("2010-05-06")}"
+  expect tab.texts(css(".tile[aria-pressed=true] .year")) == ["2010"]
+}
+
+test "a date that's outside the record or blank puts the cursor back" {
+  tab = open_tab("/")
+  tab.type("Date known", each("0002-08-14", "2027-01-01", ""))
+  tab.focus("Date fished")
+  expect tab.value("Date known slider") == "{day("2021-08-14")}"
+  expect tab.value("Date known") == "2021-08-14"
+}
+
+test "the date fished stops at the end of the last season" {
+  tab = open_tab("/")
+  tab.type("Date fished slider", "{day("2026-06-01")}")
+  expect tab.value("Date fished") == "2025-12-31"
+}
 
 // Types into a date field as a person does, from its month on. Its order is month, day and year.
 fn key_in(tab: BrowserTab, field: Str, digits: Str) {
