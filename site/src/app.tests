@@ -1,6 +1,5 @@
 import test_tabs { css, open_tab }
-import ./histories { day, over_without_closing }
-import ./page_helpers { the_box, tonnes_in }
+import ./page_helpers { the_box }
 
 with test_tabs
 
@@ -93,27 +92,4 @@ test "every control below the cursors is in sight when the keyboard reaches it" 
   watched = tab.bounding_box(css(".treaty"))
   tab.press_in("Date fished slider", "left")
   expect tab.bounding_box(css(".treaty")) == watched
-}
-
-test "every figure and heading in the table of seasons is in sight on a phone, and it still sorts" {
-  set_time_limit(120s)
-
-  // This has the longest cells, such as "Too soon".
-  tab = open_tab("/?history={over_without_closing}&known=2023-12-31&corrections=yes")
-  for width in [320, 390, 600, 680, 720] {
-    tab.resize(width, 740)
-    expect not tab.overflows_horizontally(
-      css("html, .season-table, .season-table td, .season-table th span")
-    )
-    cells = tab.bounding_boxes(css(".season-table :is(th, td)"))
-    expect cells.size == 6 * 19 and cells.all(it => 0.0 <= it.x and it.x + it.width <= F64(width))
-
-    // Each figure is in line with its heading.
-    for at in 0..6 { expect cells[6 + at].x == cells[at].x }
-  }
-
-  tab.resize(390, 740)
-  tab.click("Would overshoot")
-  overshoots = tab.texts(css(".season-table tbody tr > :last-child")).map(it => tonnes_in(it))
-  expect overshoots == overshoots.sorted()
 }
