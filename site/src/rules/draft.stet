@@ -57,3 +57,21 @@ pub fn Draft.with_general(self, days: Deadline) -> Draft {
 
   Draft { ..self, general: days }
 }
+
+pub fn are_corrections_covered(draft: Draft?) -> Bool {
+  // The claims about the tally call this too, so a slip here would otherwise leave them all true.
+  claim result == (draft is some(it) and it.covers_corrections)
+
+  draft?.covers_corrections else false
+}
+
+// Both cover corrections or neither does, and every fleet that has a deadline in `loose` has one in
+// `strict` that's no longer.
+pub spec fn is_as_strict(strict: Draft, loose: Draft?) -> Bool {
+  if loose is some(other) and other.covers_corrections != strict.covers_corrections { return false }
+  every fleet: Fleet {
+    if loose?.deadline(fleet) is some(longer) {
+      strict.deadline(fleet) is some(days) and days <= longer
+    }
+  }
+}

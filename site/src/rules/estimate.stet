@@ -1,10 +1,11 @@
 // Estimates what had been caught but not yet reported, from an archive and nothing else.
 import ./archive { Archive }
 import ./calendar { Day }
+import ./closure { closing_day }
 import ./delays { Delays, learn }
 import ./fleet { Fleet }
 import ./season { Season }
-import ./tally { closing_day, on_the_books }
+import ./tally { on_the_books }
 
 // In judging a fleet's pace, each day counts for this much of the day after it. That halves the
 // weight of a day in ten weeks.

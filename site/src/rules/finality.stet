@@ -2,9 +2,11 @@
 // the calendar alone.
 import ./archive { Archive }
 import ./calendar { Day, day_of }
+import ./closure { closes_on, has_reached_quota }
 import ./draft { Draft }
+import ./landing { Landing, figures_stop_at }
 import ./season { Season, Terms, caught }
-import ./tally { closes_on }
+import ./tally { on_the_books }
 import ./treaty { has_stopped, is_open }
 
 // The first day on which a season is no longer provisional.
@@ -45,4 +47,38 @@ pub proof fn final_figures_stay(
 
   prove whole.landings.all(it => it.as_of(seen.known_on) == it)
   prove seen.landings == whole.landings
+}
+
+// A closure is never foreseen, and one that has happened is never moved by what arrives later.
+pub proof fn closure_is_known_on_its_day(
+  season: Season,
+  closure: Day?,
+  earlier: Season,
+  closure_then: Day?,
+) {
+  require earlier.terms == season.terms
+  require earlier.landings == season.landings.filter_map(it => it.as_of(earlier.known_on))
+  require closes_on(season, none, closure) and closes_on(earlier, none, closure_then)
+
+  claim match closure {
+    some(closed) if closed <= earlier.known_on => closure_then == closed
+    else => closure_then is none
+  }
+
+  prove every day in season.terms.opens..=season.terms.ends {
+    has_reached_quota(earlier, day, none)
+      == has_reached_quota(season, min(day, earlier.known_on), none)
+  } by {
+    books_stop_at(season.landings, earlier.known_on, day)
+  }
+}
+
+// Looking back from `known` finds the books as they really were up to then, and no change after it.
+proof fn books_stop_at(landings: [Landing], known: Day, day: Day) {
+  claim on_the_books(landings.filter_map(it => it.as_of(known)), day, none)
+    == on_the_books(landings, min(day, known), none)
+
+  landing = landings.last() else return
+  books_stop_at(landings[..landings.size - 1], known, day)
+  if landing.as_of(known) is some(seen) { figures_stop_at(landing, seen, known, day) }
 }

@@ -3,11 +3,11 @@ import math { pi }
 import random { Rng }
 import ./archive { Archive }
 import ./calendar { Day, date_of, day_of }
+import ./closure { closing_day }
 import ./finality { is_in_on_time }
 import ./fleet { Fleet }
 import ./landing { Figure, Landing }
 import ./season { Season, Terms }
-import ./tally { closing_day }
 
 pub const first_year = 2006
 pub const last_year = 2025

@@ -1,11 +1,11 @@
 // Some corrections go down, so a draft that covers them can have less on the books than a looser
 // one. This finds the looser draft that has the most, so that tightening never delays a closure.
 import ./calendar { Day }
-import ./draft { Deadline, Draft, longest_deadline }
+import ./draft { Deadline, Draft, is_as_strict, longest_deadline }
 import ./fleet { Fleet }
 import ./landing { Landing }
 import ./running { Changes }
-import ./tally { is_as_strict, on_the_books }
+import ./tally { on_the_books }
 
 // No looser draft ever has more than this on the books beyond a stricter one.
 pub fn written_down(landings: [Landing]) -> Int {

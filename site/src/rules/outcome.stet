@@ -1,8 +1,9 @@
 // How a season turned out against its quota, or would have under a draft of the treaty.
 import ./calendar { Day }
+import ./closure { closes_on, closing_day }
 import ./draft { Draft }
 import ./season { Season, caught }
-import ./tally { closes_on, closing_day, on_the_books }
+import ./tally { on_the_books }
 
 pub data Outcome { closed: Day?, tonnes: Int, overshoot: Int }
 

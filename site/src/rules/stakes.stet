@@ -7,7 +7,8 @@ import ./fleet { Fleet }
 import ./landing { Landing }
 import ./outcome { outcome }
 import ./season { Season, caught_by, fleets_add_up }
-import ./tally { on_the_books, stricter_is_never_worse }
+import ./tally { on_the_books }
+import ./tightening { stricter_is_never_worse }
 import ./treaty { has_stopped, is_late, is_open }
 
 pub data Stake { unseen: Int = 0, reports: Int = 0, hurried: Int = 0, gives_up: Int = 0 }

@@ -1,10 +1,10 @@
 // What a draft would have meant over all the seasons whose fishing had stopped.
 import ./archive { Archive }
+import ./closure { closes_on, closing_day }
 import ./draft { Draft }
 import ./landing { Landing }
 import ./outcome { outcome }
 import ./season { Season }
-import ./tally { closes_on, closing_day }
 
 // Fishing goes on until the season's last day, unless the tally reaches the quota first.
 pub spec fn is_open(season: Season) -> Bool {

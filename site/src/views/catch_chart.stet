@@ -1,12 +1,13 @@
 // A season's running catch as it was known, with a handle for each cursor.
 import ../desk
 import ../rules/calendar { Day, full_date, short_date }
+import ../rules/closure { closing_day }
 import ../rules/curves { Curves }
 import ../rules/fleet { Fleet }
 import ../rules/outcome { outcome }
 import ../rules/running { add_up }
 import ../rules/season { Season, Terms }
-import ../rules/tally { closing_day, tally }
+import ../rules/tally { tally }
 import ./axes { Gridlines, Months, Pin }
 import ./drag { DragArea }
 import ./plot { Layer, area, band, line, percent_along }

@@ -1,11 +1,10 @@
 // The general deadline, and what the draft and any rival would have done to a season.
 import ../desk
 import ../rules/calendar { short_date }
-import ../rules/draft { Draft, longest_deadline }
+import ../rules/draft { Draft, are_corrections_covered, longest_deadline }
 import ../rules/finality { is_provisional }
 import ../rules/outcome { Outcome, outcome }
 import ../rules/season { Season }
-import ../rules/tally { covers_corrections }
 import ../rules/treaty { has_stopped }
 import ./exceptions { ExceptionsNote, other_terms }
 import ./words { days, percent, tonnes }
@@ -31,8 +30,8 @@ pub view Proposal(season: Season, has_reports_out: Bool) {
   live rival_closed = if desk.rival is some(rival) { outcome(season, rival).closed } else { none }
   live may_yet_close = has_reports_out or not has_stopped(season)
 
-  live may_be_corrected =
-    (desk.draft.covers_corrections or covers_corrections(desk.rival)) and is_provisional(season)
+  live may_be_corrected = (desk.draft.covers_corrections or are_corrections_covered(desk.rival))
+    and is_provisional(season)
 
   // Reports that come after the season's end can still take it over the quota, but can't close it.
   live judged = min(season.known_on, season.terms.ends)

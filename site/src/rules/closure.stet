@@ -1,0 +1,66 @@
+// When a season closes, really or under a draft.
+import ./calendar { Day }
+import ./draft { Draft, is_as_strict }
+import ./looser { fullest, written_down }
+import ./season { Season }
+import ./tally { on_the_books, tally }
+
+// A draft that covers corrections also goes by the tally of any that's looser, since owning up to a
+// lower weight mustn't keep a fishery open for longer.
+pub spec fn has_reached_quota(season: Season, day: Day, draft: Draft?) -> Bool {
+  if on_the_books(season.landings, day, draft) >= season.terms.quota { return true }
+  draft is some(strict) and strict.covers_corrections and any looser: Draft {
+    is_as_strict(strict, looser)
+      and on_the_books(season.landings, day, looser) >= season.terms.quota
+  }
+}
+
+// The fishery closes at the end of the first day on which the tally reaches the quota. It stays
+// closed, even if a correction then takes the tally back below it.
+pub spec fn closes_on(season: Season, draft: Draft?, closed: Day?) -> Bool {
+  terms = season.terms
+  was_under = every day in terms.opens..(closed else terms.ends + 1) {
+    not has_reached_quota(season, day, draft)
+  }
+
+  last = closed else return was_under
+  was_under and terms.opens <= last <= terms.ends and has_reached_quota(season, last, draft)
+}
+
+pub fn closing_day(season: Season, draft: Draft?) -> Day? {
+  claim closes_on(season, draft, result)
+  claim if result is some(closed) { closed <= season.known_on }
+
+  (opens, quota, totals) = (season.terms.opens, season.terms.quota, tally(season, draft))
+  if draft is some(strict) and strict.covers_corrections {
+    // Trying the looser drafts on every day would be too slow to follow a cursor.
+    near = quota - written_down(season.landings)
+    for at in 0..season.days_so_far() {
+      invariant every day in opens..opens + at { not has_reached_quota(season, day, draft) }
+
+      if totals[at] < near { continue }
+      if totals[at] >= quota
+          or tally(season, fullest(season.landings, opens + at, strict))[at] >= quota {
+        return opens + at
+      }
+    }
+
+    prove every day in opens..=season.terms.ends { not has_reached_quota(season, day, draft) } by {
+      if season.known_on < day { all_is_in(season, day, strict) }
+    }
+
+    return none
+  }
+
+  opens + try totals.find_where(total => total >= quota)
+}
+
+// Once the date known has come, no figure is left to bring forward.
+proof fn all_is_in(season: Season, day: Day, draft: Draft) {
+  require season.known_on < day
+
+  claim if has_reached_quota(season, day, draft) {
+    season.terms.opens <= season.known_on
+      and on_the_books(season.landings, season.known_on, draft) >= season.terms.quota
+  }
+}
