@@ -1,6 +1,6 @@
 // When a season closes, really or under a draft.
 import ./calendar { Day }
-import ./draft { Draft, is_as_strict }
+import ./draft { Draft, are_corrections_covered, is_as_strict }
 import ./looser { fullest, written_down }
 import ./season { Season }
 import ./tally { on_the_books, tally }
@@ -32,31 +32,30 @@ pub fn closing_day(season: Season, draft: Draft?) -> Day? {
   claim if result is some(closed) { closed <= season.known_on }
 
   (opens, quota, totals) = (season.terms.opens, season.terms.quota, tally(season, draft))
-  if draft is some(strict) and strict.covers_corrections {
-    // Trying the looser drafts on every day would be too slow to follow a cursor.
-    near = quota - written_down(season.landings)
-    for at in 0..season.days_so_far() {
-      invariant every day in opens..opens + at { not has_reached_quota(season, day, draft) }
 
-      if totals[at] < near { continue }
-      if totals[at] >= quota
-          or tally(season, fullest(season.landings, opens + at, strict))[at] >= quota {
-        return opens + at
-      }
+  // Trying the looser drafts on every day would be too slow to follow a cursor. None of them is
+  // ever further ahead than this, so they're tried only when the tally is that close to the quota.
+  greatest_lead = if are_corrections_covered(draft) { written_down(season.landings) } else { 0 }
+  for at in 0..season.days_so_far() {
+    invariant every day in opens..opens + at { not has_reached_quota(season, day, draft) }
+
+    shortfall = quota - totals[at]
+    if shortfall <= 0 { return opens + at }
+    if shortfall <= greatest_lead and draft is some(strict) {
+      looser = fullest(season.landings, opens + at, strict)
+      if tally(season, looser)[at] >= quota { return opens + at }
     }
-
-    prove every day in opens..=season.terms.ends { not has_reached_quota(season, day, draft) } by {
-      if season.known_on < day { all_is_in(season, day, strict) }
-    }
-
-    return none
   }
 
-  opens + try totals.find_where(total => total >= quota)
+  prove every day in opens..=season.terms.ends { not has_reached_quota(season, day, draft) } by {
+    if season.known_on < day { all_is_in(season, day, draft) }
+  }
+
+  none
 }
 
 // Once the date known has come, no figure is left to bring forward.
-proof fn all_is_in(season: Season, day: Day, draft: Draft) {
+proof fn all_is_in(season: Season, day: Day, draft: Draft?) {
   require season.known_on < day
 
   claim if has_reached_quota(season, day, draft) {
