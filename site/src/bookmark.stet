@@ -4,7 +4,7 @@ import web
 import ./rules/calendar { Day, date_of, day_of }
 import ./rules/draft { Clause, Draft, longest_deadline }
 import ./rules/fleet { Fleet }
-import ./rules/invent { first_day, last_day, last_fishing_day }
+import ./rules/invent { last_season_ends, record_ends, record_opens }
 
 pub const last_history = 9999
 
@@ -24,8 +24,8 @@ pub fn read(part: fn(Str) -> Text?) -> Bookmark {
   general = read_days(part("deadline") else "") else usual.draft.general
   Bookmark {
     history: read_number(part("history") else "", 1, last_history) else usual.history,
-    known: (read_day(part("known")) else usual.known).clamp(first_day, last_day),
-    fished: (read_day(part("fished")) else usual.fished).clamp(first_day, last_fishing_day),
+    known: (read_day(part("known")) else usual.known).clamp(record_opens, record_ends),
+    fished: (read_day(part("fished")) else usual.fished).clamp(record_opens, last_season_ends),
     draft: read_draft(general, "", part),
     rival: read_days(part("rival") else "").map(days => read_draft(days, "rival-", part)),
   }

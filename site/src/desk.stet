@@ -6,7 +6,7 @@ import ./records { whole_history }
 import ./rules/calendar { Day, day_of, year_of }
 import ./rules/draft { Clause, Draft, longest_deadline }
 import ./rules/fleet { Fleet }
-import ./rules/invent { first_day, last_day, last_fishing_day }
+import ./rules/invent { last_season_ends, record_ends, record_opens }
 
 const days_played_a_second = 24.0
 
@@ -31,11 +31,11 @@ pub live through: Day = min(@fished, @known)
 
 pub fn set_known(day: Day) {
   @is_playing = false
-  @known = day.clamp(first_day, last_day)
+  @known = day.clamp(record_opens, record_ends)
 }
 
 pub fn set_fished(day: Day) {
-  wanted = day.clamp(first_day, last_fishing_day)
+  wanted = day.clamp(record_opens, last_season_ends)
   if year_of(wanted) != @year { @is_playing = false }
   @fished = wanted
 }

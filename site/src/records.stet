@@ -3,7 +3,7 @@
 import ./rules/archive { Archive }
 import ./rules/calendar { Day }
 import ./rules/fleet { Fleet }
-import ./rules/invent { invent, last_day }
+import ./rules/invent { invent, record_ends }
 import ./rules/landing { Figure, Landing }
 import ./rules/season { Season, Terms }
 
@@ -28,9 +28,9 @@ pub fn whole_history(number: Int) -> Archive {
 }
 
 fn archive_of(logbooks: [Logbook]) -> Archive {
-  var archive = Archive(last_day)
+  var archive = Archive(record_ends)
   for logbook in logbooks {
-    var season = Season(logbook.terms, last_day)
+    var season = Season(logbook.terms, record_ends)
     for entry in logbook.entries {
       var landing = Landing(entry.fleet, entry.fished, entry.report)
       for correction in entry.corrections { landing.correct(correction) }

@@ -1,4 +1,4 @@
-// When a season closes, really or under a draft.
+// When a season closes, really or under a draft, and so when its fishing stops.
 import ./calendar { Day }
 import ./draft { Draft, are_corrections_covered, is_as_strict }
 import ./looser { fullest, written_down }
@@ -62,4 +62,29 @@ proof fn all_is_in(season: Season, day: Day, draft: Draft?) {
     season.terms.opens <= season.known_on
       and on_the_books(season.landings, season.known_on, draft) >= season.terms.quota
   }
+}
+
+// Fishing goes on until the season's last day, unless the tally reaches the quota first.
+pub spec fn is_open(season: Season) -> Bool {
+  season.known_on < season.terms.ends and closes_on(season, none, none)
+}
+
+pub fn has_stopped(season: Season) -> Bool {
+  claim result == not is_open(season)
+
+  season.terms.ends <= season.known_on or closing_day(season, none) is not none
+}
+
+// The last day on which there can have been any fishing so far.
+pub fn last_fished(season: Season) -> Day {
+  claim result <= season.known_on and result <= season.terms.ends
+  claim every day in season.terms.opens..result {
+    on_the_books(season.landings, day, none) < season.terms.quota
+  }
+
+  claim result == season.known_on
+    or result == season.terms.ends
+    or on_the_books(season.landings, result, none) >= season.terms.quota
+
+  closing_day(season, none) else min(season.known_on, season.terms.ends)
 }

@@ -1,11 +1,9 @@
 // Estimates what had been caught but not yet reported, from an archive and nothing else.
 import ./archive { Archive }
-import ./calendar { Day }
-import ./closure { closing_day }
+import ./closure { last_fished }
 import ./delays { Delays, learn }
 import ./fleet { Fleet }
 import ./season { Season }
-import ./tally { on_the_books }
 
 // In judging a fleet's pace, each day counts for this much of the day after it. That halves the
 // weight of a day in ten weeks.
@@ -13,20 +11,6 @@ const fading = 0.99
 
 // On opening day, last season's pace counts as much as this many fully reported days.
 const days_of_precedent = 15.0
-
-// The last day on which there can have been any fishing so far.
-pub fn last_fished(season: Season) -> Day {
-  claim result <= season.known_on and result <= season.terms.ends
-  claim every day in season.terms.opens..result {
-    on_the_books(season.landings, day, none) < season.terms.quota
-  }
-
-  claim result == season.known_on
-    or result == season.terms.ends
-    or on_the_books(season.landings, result, none) >= season.terms.quota
-
-  closing_day(season, none) else min(season.known_on, season.terms.ends)
-}
 
 // For each day of the season, the tonnes that a fleet is thought to have fished up to that day and
 // not reported. A day is missing the fleet's pace, times the share of reports that take longer than
@@ -49,13 +33,13 @@ pub fn running_unreported(archive: Archive, season: Season, fleet: Fleet) -> Lis
 
   terms = season.terms
   delays = learn(archive, fleet, terms.year) else return List.filled(terms.days(), 0)
-  last_day = last_fished(season)
+  fished_until = last_fished(season)
   precedent = archive.season(terms.year - 1).map(before => pace(before, fleet, delays, none))
   daily_tonnes = pace(season, fleet, delays, precedent)
 
   var running = List<Int>(), missing = 0.0
   for day in terms.opens..=terms.ends {
-    if day <= last_day {
+    if day <= fished_until {
       missing += daily_tonnes * (1.0 - delays.share_within(season.known_on - day))
     }
 

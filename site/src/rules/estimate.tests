@@ -1,5 +1,7 @@
 import ../histories { Linkable }
 import ../model
+import ./calendar { Day }
+import ./closure { closing_day }
 import ./invent { invent }
 import ./samples { Few, Known, Sample, archive_of, history_of, landed, season_of }
 import ./season { Terms }

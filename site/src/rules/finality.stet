@@ -2,12 +2,11 @@
 // the calendar alone.
 import ./archive { Archive }
 import ./calendar { Day, day_of }
-import ./closure { closes_on, has_reached_quota }
+import ./closure { closes_on, has_reached_quota, has_stopped, is_open }
 import ./draft { Draft }
 import ./landing { Landing, figures_stop_at }
 import ./season { Season, Terms, caught }
 import ./tally { on_the_books }
-import ./treaty { has_stopped, is_open }
 
 // The first day on which a season is no longer provisional.
 pub fn final_day(terms: Terms) -> Day { day_of(terms.year + 1, 12, 31) }

@@ -11,11 +11,11 @@ import ./season { Season, Terms }
 
 pub const first_year = 2006
 pub const last_year = 2025
-pub const first_day: Day = day_of(first_year, 1, 1)
-pub const last_fishing_day: Day = day_of(last_year, 12, 31)
+pub const record_opens: Day = day_of(first_year, 1, 1)
+pub const last_season_ends: Day = day_of(last_year, 12, 31)
 
 // The record runs on for a year, which is long enough for the last correction to come in.
-pub const last_day: Day = day_of(last_year + 1, 12, 31)
+pub const record_ends: Day = day_of(last_year + 1, 12, 31)
 
 // A fleet's share of the fishing, which drifts from the first season to the last.
 table shares(fleet: Fleet) -> (F64, F64) {
@@ -41,7 +41,7 @@ pub fn invent(seed: Int) -> Archive {
   // This is what makes it safe to call a season final by the calendar.
   claim every season in result.seasons { is_in_on_time(season) }
 
-  var rng = random.new(seed), archive = Archive(last_day), quota = 20_000
+  var rng = random.new(seed), archive = Archive(record_ends), quota = 20_000
   for year in first_year..=last_year {
     invariant every season in archive.seasons { is_in_on_time(season) }
 
@@ -61,7 +61,7 @@ fn fish_all_year(edit rng: Rng, terms: Terms) -> Season {
   // In a good year the quota could be caught twice over, and in a poor one just once.
   daily_tonnes = F64(terms.quota) / 365.0 * (1.15 + 1.15 * rng.float())
   era = F64(terms.year - first_year) / F64(last_year - first_year)
-  var season = Season(terms, last_day)
+  var season = Season(terms, record_ends)
   for day in terms.opens..=terms.ends {
     weather = 0.8 + 0.3 * (pi * F64(day - terms.opens) / 365.0).sin()
     for fleet in Fleet.all {

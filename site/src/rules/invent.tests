@@ -31,7 +31,7 @@ test "an earlier archive has only the seasons that had opened" {
   archive = invent(1)
   expect archive.as_of(day_of(2009, 12, 31)).season(2010) is none
   expect archive.as_of(day_of(2010, 1, 1)).season(2010)?.known_on == day_of(2010, 1, 1)
-  expect archive.as_of(last_day) == archive
+  expect archive.as_of(record_ends) == archive
 }
 
 // The delay chart stops at 120 days, and the strip stops estimating a season after a year.

@@ -22,24 +22,24 @@ pub fn outcome(season: Season, draft: Draft?) -> Outcome {
 // came after it, and the net effect of the corrections that came after it.
 pub data Breakdown { on_the_day: Int = 0, late_reports: Int = 0, corrections: Int = 0 }
 
-pub fn breakdown(season: Season, last_day: Day) -> Breakdown {
-  claim result.on_the_day == on_the_books(season.landings, last_day, none)
+pub fn breakdown(season: Season, fished_until: Day) -> Breakdown {
+  claim result.on_the_day == on_the_books(season.landings, fished_until, none)
   claim result.late_reports == season.landings.sum(it => {
-    if it.fished <= last_day < it.report.received { it.report.tonnes } else { 0 }
+    if it.fished <= fished_until < it.report.received { it.report.tonnes } else { 0 }
   })
 
   claim result.on_the_day + result.late_reports + result.corrections
-    == caught(season.landings, last_day)
+    == caught(season.landings, fished_until)
 
   var parts = Breakdown {}
   for landing in season.landings {
-    if last_day < landing.fished { continue }
-    if last_day < landing.report.received {
+    if fished_until < landing.fished { continue }
+    if fished_until < landing.report.received {
       parts.late_reports += landing.report.tonnes
       parts.corrections += landing.tonnes() - landing.report.tonnes
     } else {
-      parts.on_the_day += landing.tonnes_on(last_day)
-      parts.corrections += landing.tonnes() - landing.tonnes_on(last_day)
+      parts.on_the_day += landing.tonnes_on(fished_until)
+      parts.corrections += landing.tonnes() - landing.tonnes_on(fished_until)
     }
   }
 

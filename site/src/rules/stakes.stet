@@ -2,6 +2,7 @@
 // the treaty counts.
 import ./archive { Archive }
 import ./calendar { Day }
+import ./closure { has_stopped, is_open }
 import ./draft { Draft }
 import ./fleet { Fleet }
 import ./landing { Landing }
@@ -9,7 +10,7 @@ import ./outcome { outcome }
 import ./season { Season, caught_by, fleets_add_up }
 import ./tally { on_the_books }
 import ./tightening { stricter_is_never_worse }
-import ./treaty { has_stopped, is_late, is_open }
+import ./treaty { is_late }
 
 pub data Stake { unseen: Int = 0, reports: Int = 0, hurried: Int = 0, gives_up: Int = 0 }
 

@@ -1,21 +1,9 @@
 // What a draft would have meant over all the seasons whose fishing had stopped.
 import ./archive { Archive }
-import ./closure { closes_on, closing_day }
+import ./closure { has_stopped, is_open }
 import ./draft { Draft }
 import ./landing { Landing }
 import ./outcome { outcome }
-import ./season { Season }
-
-// Fishing goes on until the season's last day, unless the tally reaches the quota first.
-pub spec fn is_open(season: Season) -> Bool {
-  season.known_on < season.terms.ends and closes_on(season, none, none)
-}
-
-pub fn has_stopped(season: Season) -> Bool {
-  claim result == not is_open(season)
-
-  season.terms.ends <= season.known_on or closing_day(season, none) is not none
-}
 
 // Whether a first report missed its own fleet's deadline.
 pub fn is_late(landing: Landing, draft: Draft?) -> Bool {

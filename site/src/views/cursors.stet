@@ -3,7 +3,7 @@ import icons { Icon }
 import time
 import ../desk
 import ../rules/calendar { Day, date_of, full_date }
-import ../rules/invent { first_day, last_day, last_fishing_day }
+import ../rules/invent { last_season_ends, record_ends, record_opens }
 
 pub view Cursors() {
   <section class="cursors" aria-label="Cursors">
@@ -18,14 +18,14 @@ pub view Cursors() {
       class="known"
       name="Date known"
       day={desk.known}
-      latest={last_day}
+      latest={record_ends}
       on.move={desk.set_known(value)}
     />
     <Cursor
       class="fished"
       name="Date fished"
       day={desk.fished}
-      latest={last_fishing_day}
+      latest={last_season_ends}
       on.move={desk.set_fished(value)}
     />
   </section>
@@ -39,7 +39,7 @@ view Cursor(name: Str, day: Day, latest: Day, on.move: Day, ...div) {
   var day_before_entry: Day? = none
 
   live wanted = @typed?.day_number()
-  live is_in_record = @wanted is some(it) and first_day <= it <= latest
+  live is_in_record = @wanted is some(it) and record_opens <= it <= latest
 
   task follow_cursor {
     restart on day
@@ -68,7 +68,7 @@ view Cursor(name: Str, day: Day, latest: Day, on.move: Day, ...div) {
       <span>{name}</span>
       <input
         type="date"
-        min="{date_of(first_day)}"
+        min="{date_of(record_opens)}"
         max="{date_of(latest)}"
         value={edit @typed}
         on.input={follow_entry()}
@@ -80,8 +80,8 @@ view Cursor(name: Str, day: Day, latest: Day, on.move: Day, ...div) {
       type="range"
       aria-label="{name} slider"
       aria-valuetext={full_date(day)}
-      min={first_day}
-      max={last_day}
+      min={record_opens}
+      max={record_ends}
       value={day}
       on.input={on.move(value)}
     />

@@ -1,11 +1,10 @@
 // Measures a season's overshoot, as far as it's known.
 import ../desk
 import ../rules/calendar { short_date }
-import ../rules/estimate { last_fished }
+import ../rules/closure { has_stopped, last_fished }
 import ../rules/finality { final_day }
 import ../rules/outcome { breakdown, outcome }
 import ../rules/season { Season }
-import ../rules/treaty { has_stopped }
 import ./words { percent, signed_tonnes, tonnes }
 
 // `unreported` is the estimate for the whole season.
@@ -43,11 +42,11 @@ pub view Overshoot(season: Season, unreported: Int) {
 }
 
 view Account(season: Season) {
-  live last_day = last_fished(season)
-  live parts = breakdown(season, @last_day)
+  live fished_until = last_fished(season)
+  live parts = breakdown(season, @fished_until)
 
   <dl class="account">
-    <div><dt>"Counted by {short_date(@last_day)}"</dt><dd>{tonnes(@parts.on_the_day)}</dd></div>
+    <div><dt>"Counted by {short_date(@fished_until)}"</dt><dd>{tonnes(@parts.on_the_day)}</dd></div>
     <div><dt>"Late reports since"</dt><dd>{signed_tonnes(@parts.late_reports)}</dd></div>
     <div><dt>"Corrections since"</dt><dd>{signed_tonnes(@parts.corrections)}</dd></div>
     <div><dt>"Less the quota"</dt><dd>{signed_tonnes(-season.terms.quota)}</dd></div>

@@ -1,11 +1,11 @@
 // The general deadline, and what the draft and any rival would have done to a season.
 import ../desk
 import ../rules/calendar { short_date }
+import ../rules/closure { has_stopped }
 import ../rules/draft { Draft, are_corrections_covered, longest_deadline }
 import ../rules/finality { is_provisional }
 import ../rules/outcome { Outcome, outcome }
 import ../rules/season { Season }
-import ../rules/treaty { has_stopped }
 import ./exceptions { ExceptionsNote, other_terms }
 import ./words { days, percent, tonnes }
 

@@ -3,11 +3,11 @@ import fields
 import extra/data_table
 import ../desk
 import ../rules/calendar { Day, short_date, time_of_year }
+import ../rules/closure { has_stopped }
 import ../rules/draft { Draft }
 import ../rules/estimate { has_reports_out }
 import ../rules/outcome { outcome }
 import ../rules/season { Season }
-import ../rules/treaty { has_stopped }
 import ./words { tonnes }
 
 // A closure is a time of year, so that seasons sort by how early they closed.

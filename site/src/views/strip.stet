@@ -4,7 +4,7 @@ import ../rules/calendar { day_of }
 import ../rules/curves { curves }
 import ../rules/estimate { may_be_incomplete }
 import ../rules/fleet { Fleet }
-import ../rules/invent { first_day, first_year, last_day, last_year }
+import ../rules/invent { first_year, last_year, record_ends, record_opens }
 import ../rules/outcome { outcome }
 import ../rules/running { add_up }
 import ../rules/season { Season }
@@ -23,14 +23,17 @@ pub view Strip() {
     <div class="seasons">
       for year in first_year..=last_year { <Tile year={year}/> }
       <div class="tile after" style.flex-grow={365}></div>
-      <div class="unknown" style.left="{percent_along(desk.known, first_day, last_day)}%"></div>
+      <div
+        class="unknown"
+        style.left="{percent_along(desk.known, record_opens, record_ends)}%"
+      ></div>
       <div
         class="cursor fished"
-        style.left="{percent_along(desk.fished, first_day, last_day)}%"
+        style.left="{percent_along(desk.fished, record_opens, record_ends)}%"
       ></div>
       <div
         class="cursor known"
-        style.left="{percent_along(desk.known, first_day, last_day)}%"
+        style.left="{percent_along(desk.known, record_opens, record_ends)}%"
       ></div>
     </div>
   </section>

@@ -1,9 +1,10 @@
 // The delegates' question: what each deadline saves, and what it asks of the fleets.
 import ../desk
 import ../rules/calendar { full_date }
+import ../rules/closure { has_stopped }
 import ../rules/estimate { has_reports_out }
 import ../rules/stakes { stakes }
-import ../rules/treaty { Bargain, bargain, has_stopped }
+import ../rules/treaty { Bargain, bargain }
 import ./exceptions { ExceptionsEditor, ExceptionsNote }
 import ./proposal { DeadlineSlider }
 import ./provisional { ProvisionalSeasons }
