@@ -2,11 +2,12 @@
 // the calendar alone.
 import ./archive { Archive }
 import ./calendar { Day, day_of }
-import ./closure { closes_on, has_reached_quota, has_stopped, is_open }
+import ./closure { closes_on, has_reached_quota, is_open }
 import ./draft { Draft }
 import ./landing { Landing, figures_stop_at }
 import ./season { Season, Terms, caught }
 import ./tally { on_the_books }
+import ./treaty { counted_seasons }
 
 // The first day on which a season is no longer provisional.
 pub fn final_day(terms: Terms) -> Day { day_of(terms.year + 1, 12, 31) }
@@ -17,10 +18,16 @@ pub fn is_provisional(season: Season) -> Bool { season.known_on < final_day(seas
 pub fn provisional_years(archive: Archive) -> List<Int> {
   claim result
     == archive.seasons
-      .filter(it => not is_open(it) and archive.today < day_of(it.terms.year + 1, 12, 31))
+      .filter(it => not is_open(it))
+      .filter(it => archive.today < day_of(it.terms.year + 1, 12, 31))
       .map(it => it.terms.year)
 
-  archive.seasons.filter(it => is_provisional(it) and has_stopped(it)).map(it => it.terms.year)
+  var years = List<Int>()
+  for season in counted_seasons(archive) {
+    if is_provisional(season) { years.push(season.terms.year) }
+  }
+
+  years
 }
 
 // Whether a season's last report and correction had come by its final day.

@@ -2,7 +2,7 @@
 // the treaty counts.
 import ./archive { Archive }
 import ./calendar { Day }
-import ./closure { has_stopped, is_open }
+import ./closure { is_open }
 import ./draft { Draft }
 import ./fleet { Fleet }
 import ./landing { Landing }
@@ -10,7 +10,7 @@ import ./outcome { outcome }
 import ./season { Season, caught_by, fleets_add_up }
 import ./tally { on_the_books }
 import ./tightening { stricter_is_never_worse }
-import ./treaty { is_late }
+import ./treaty { counted_seasons, is_late }
 
 pub data Stake { unseen: Int = 0, reports: Int = 0, hurried: Int = 0, gives_up: Int = 0 }
 
@@ -43,8 +43,8 @@ pub fn stakes(archive: Archive, draft: Draft) -> Stakes {
   }
 
   var fleets = List.filled(Fleet.all.size, Stake {})
-  for done, season in archive.seasons {
-    spec counted = archive.seasons[..done].filter(it => not is_open(it))
+  for done, season in counted_seasons(archive) {
+    spec counted = over[..done]
 
     invariant fleets.size == Fleet.all.size
     invariant every at, fleet in Fleet.all {
@@ -67,7 +67,6 @@ pub fn stakes(archive: Archive, draft: Draft) -> Stakes {
     invariant fleets.sum(it => it.gives_up)
       == counted.sum(it => outcome(it, none).tonnes - outcome(it, draft).tonnes)
 
-    if not has_stopped(season) { continue }
     found = season_stakes(season, draft)
     fleets = List.filled_by(Fleet.all.size, at => fleets[at].plus(found[at]))
   }
@@ -87,14 +86,13 @@ pub fn costs_of_exempting(archive: Archive, draft: Draft) -> List<Int> {
   claim every at in 0..result.size { result[at] >= 0 }
 
   var costs = List.filled(Fleet.all.size, 0)
-  for done, season in archive.seasons {
-    spec counted = archive.seasons[..done].filter(it => not is_open(it))
+  for done, season in counted_seasons(archive) {
+    spec counted = over[..done]
 
     invariant every at, fleet in Fleet.all {
       costs[at] == counted.sum(it => cost(it, draft, fleet)) and costs[at] >= 0
     }
 
-    if not has_stopped(season) { continue }
     found = season_costs(season, draft)
     costs = List.filled_by(Fleet.all.size, at => costs[at] + found[at])
   }

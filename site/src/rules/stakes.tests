@@ -1,4 +1,5 @@
 import ../model { fleet_figures }
+import ./closure { has_stopped }
 import ./samples { Known, Sample, ShortDraft, archive_of, history_of, landed, small_season, within }
 import ./season { Terms }
 import ./treaty { bargain }

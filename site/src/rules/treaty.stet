@@ -1,12 +1,30 @@
-// What a draft would have meant over all the seasons whose fishing had stopped.
+// Which seasons the treaty counts, and what a draft would have meant over them.
 import ./archive { Archive }
 import ./closure { has_stopped, is_open }
 import ./draft { Draft }
 import ./landing { Landing }
 import ./outcome { outcome }
+import ./season { Season }
+
+// The treaty counts a season from its closing day, or from its last day if it never closed.
+pub fn counted_seasons(archive: Archive) -> List<read Season> {
+  claim result == archive.seasons.filter(it => not is_open(it))
+
+  // They're borrowed, since `filter` would copy every landing each time that a cursor moves.
+  var counted = List<read Season>()
+  for season in archive.seasons {
+    if has_stopped(season) { counted.push(season) }
+  }
+
+  counted
+}
 
 // Whether a first report missed its own fleet's deadline.
 pub fn is_late(landing: Landing, draft: Draft?) -> Bool {
+  claim result
+    == (draft?.deadline(landing.fleet) is some(days)
+      and landing.fished + days < landing.report.received)
+
   draft?.deadline(landing.fleet) is some(days) and days < landing.delay()
 }
 
@@ -26,8 +44,7 @@ pub fn bargain(archive: Archive, draft: Draft?) -> Bargain {
   )
 
   var total = Bargain {}
-  for season in archive.seasons {
-    if not has_stopped(season) { continue }
+  for season in counted_seasons(archive) {
     total.seasons += 1
     total.overshoot += outcome(season, draft).overshoot
     total.reports += season.landings.size

@@ -1,5 +1,5 @@
 import ./samples { archive_of, landed, small_season, within }
-import ./season { Season, Terms }
+import ./season { Terms }
 
 test "a season counts once its fishing has stopped" {
   var archive = archive_of(small_season())

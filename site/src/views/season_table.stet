@@ -3,11 +3,11 @@ import fields
 import extra/data_table
 import ../desk
 import ../rules/calendar { Day, short_date, time_of_year }
-import ../rules/closure { has_stopped }
 import ../rules/draft { Draft }
 import ../rules/estimate { has_reports_out }
 import ../rules/outcome { outcome }
 import ../rules/season { Season }
+import ../rules/treaty { counted_seasons }
 import ./words { tonnes }
 
 // A closure is a time of year, so that seasons sort by how early they closed.
@@ -44,8 +44,7 @@ fn show_season(year: Int) {
 }
 
 pub view SeasonTable() {
-  live lines =
-    desk.archive.seasons.filter(it => has_stopped(it)).map(it => line_for(it, desk.draft))
+  live lines = counted_seasons(desk.archive).map(it => line_for(it, desk.draft))
   live columns = [
     data_table.column("year", "Season"),
     data_table.column("quota", "Quota"),
