@@ -1,5 +1,6 @@
 // Estimates what had been caught but not yet reported, from an archive and nothing else.
 import ./archive { Archive }
+import ./calendar { Day }
 import ./closure { last_fished }
 import ./delays { Delays, learn }
 import ./fleet { Fleet }
@@ -34,8 +35,15 @@ pub fn running_unreported(archive: Archive, season: Season, fleet: Fleet) -> Lis
   terms = season.terms
   delays = learn(archive, fleet, terms.year) else return List.filled(terms.days(), 0)
   fished_until = last_fished(season)
-  precedent = archive.season(terms.year - 1).map(before => pace(before, fleet, delays, none))
-  daily_tonnes = pace(season, fleet, delays, precedent)
+
+  // If even the last day's reports have had time to arrive, nothing is missing at any pace.
+  if delays.share_within(season.known_on - fished_until) == 1.0 {
+    return List.filled(terms.days(), 0)
+  }
+
+  precedent = archive.season(terms.year - 1)
+    .map(before => pace(before, last_fished(before), fleet, delays, none))
+  daily_tonnes = pace(season, fished_until, fleet, delays, precedent)
 
   var running = List<Int>(), missing = 0.0
   for day in terms.opens..=terms.ends {
@@ -49,22 +57,13 @@ pub fn running_unreported(archive: Archive, season: Season, fleet: Fleet) -> Lis
   running
 }
 
-// No report takes a year, and estimating every old season would halve the frame rate.
-pub fn may_be_incomplete(season: Season) -> Bool { season.known_on - season.terms.ends < 365 }
-
-// Whether any of a season's first reports are thought to be still on their way.
-pub fn has_reports_out(archive: Archive, season: Season) -> Bool {
-  may_be_incomplete(season)
-    and Fleet.all.any(fleet => running_unreported(archive, season, fleet).any(total => total > 0))
-}
-
 // The tonnes that a fleet has lately been landing in a day. A day whose reports are only half in
 // counts as half a day, so that silence about last week isn't mistaken for a poor catch.
-fn pace(season: Season, fleet: Fleet, delays: Delays, precedent: F64?) -> F64 {
+fn pace(season: Season, fished_until: Day, fleet: Fleet, delays: Delays, precedent: F64?) -> F64 {
   running = season.running_catch(fleet)
   var days = if precedent is none { 0.0 } else { days_of_precedent }
   var tonnes = days * (precedent else 0.0)
-  for at in 0..=last_fished(season) - season.terms.opens {
+  for at in 0..=fished_until - season.terms.opens {
     landed = running[at] - (if at == 0 { 0 } else { running[at - 1] })
     tonnes = tonnes * fading + F64(landed)
     days = days * fading + delays.share_within(season.known_on - season.terms.opens - at)

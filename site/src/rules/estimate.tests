@@ -1,6 +1,5 @@
 import ../histories { Linkable }
 import ../model
-import ./calendar { Day }
 import ./closure { closing_day }
 import ./invent { invent }
 import ./samples { Few, Known, Sample, archive_of, history_of, landed, season_of }

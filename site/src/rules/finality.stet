@@ -1,34 +1,12 @@
-// When a season's figures become final. Nobody can know that the last report is in, so this goes by
-// the calendar alone.
-import ./archive { Archive }
-import ./calendar { Day, day_of }
-import ./closure { closes_on, has_reached_quota, is_open }
+// The proofs that figures stay put: a real closure from its own day, and by rule 8, every closure
+// and overshoot once the season is no longer provisional.
+import ./calendar { Day }
+import ./closure { closes_on, has_reached_quota }
 import ./draft { Draft }
 import ./landing { Landing, figures_stop_at }
-import ./season { Season, Terms, caught }
+import ./outlook { final_day, is_provisional }
+import ./season { Season, caught }
 import ./tally { on_the_books }
-import ./treaty { counted_seasons }
-
-// The first day on which a season is no longer provisional.
-pub fn final_day(terms: Terms) -> Day { day_of(terms.year + 1, 12, 31) }
-
-pub fn is_provisional(season: Season) -> Bool { season.known_on < final_day(season.terms) }
-
-// The provisional seasons among those that the treaty counts.
-pub fn provisional_years(archive: Archive) -> List<Int> {
-  claim result
-    == archive.seasons
-      .filter(it => not is_open(it))
-      .filter(it => archive.today < day_of(it.terms.year + 1, 12, 31))
-      .map(it => it.terms.year)
-
-  var years = List<Int>()
-  for season in counted_seasons(archive) {
-    if is_provisional(season) { years.push(season.terms.year) }
-  }
-
-  years
-}
 
 // Whether a season's last report and correction had come by its final day.
 pub spec fn is_in_on_time(season: Season) -> Bool {

@@ -42,7 +42,9 @@ pub fn Season.days_so_far(self) -> Size {
   claim every day in 0..@terms.days() { (day < result) == (@terms.opens + day <= @known_on) }
   claim result <= @terms.days()
 
-  (@known_on - @terms.opens + 1).clamp(0, @terms.days())
+  days = @terms.days()
+  if @known_on < @terms.opens { return 0 }
+  if @known_on < @terms.ends { @known_on - @terms.opens + 1 } else { days }
 }
 
 // The season as it was known on an earlier day.

@@ -2,8 +2,8 @@
 import ../desk
 import ../rules/calendar { short_date }
 import ../rules/closure { has_stopped, last_fished }
-import ../rules/finality { final_day }
 import ../rules/outcome { breakdown, outcome }
+import ../rules/outlook { final_day }
 import ../rules/season { Season }
 import ./words { percent, signed_tonnes, tonnes }
 

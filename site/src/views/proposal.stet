@@ -1,10 +1,10 @@
 // The general deadline, and what the draft and any rival would have done to a season.
 import ../desk
 import ../rules/calendar { short_date }
-import ../rules/closure { has_stopped }
+import ../rules/closure { closing_day }
 import ../rules/draft { Draft, are_corrections_covered, longest_deadline }
-import ../rules/finality { is_provisional }
 import ../rules/outcome { Outcome, outcome }
+import ../rules/outlook { Verdict, has_reports_out, is_provisional, verdict }
 import ../rules/season { Season }
 import ./exceptions { ExceptionsNote, other_terms }
 import ./words { days, percent, tonnes }
@@ -24,12 +24,14 @@ pub view DeadlineSlider(label: Str, words: Str = "Report within") {
   </label>
 }
 
-pub view Proposal(season: Season, has_reports_out: Bool) {
+pub view Proposal(season: Season) {
   live actual = outcome(season, none)
   live replay = outcome(season, desk.draft)
-  live rival_closed = if desk.rival is some(rival) { outcome(season, rival).closed } else { none }
-  live may_yet_close = has_reports_out or not has_stopped(season)
-
+  live rival_verdict =
+    desk.rival.map(rival => verdict(desk.archive, season, closing_day(season, rival)))
+  live draft_verdict = verdict(desk.archive, season, @replay.closed)
+  live closures = [some(@draft_verdict), @rival_verdict].count(it => it is some(:closes(_)))
+  live may_come_forward = @closures > 0 and has_reports_out(desk.archive, season)
   live may_be_corrected = (desk.draft.covers_corrections or are_corrections_covered(desk.rival))
     and is_provisional(season)
 
@@ -40,30 +42,34 @@ pub view Proposal(season: Season, has_reports_out: Bool) {
     <h3>"With a deadline"</h3>
     <DeadlineSlider label="Reporting deadline"/>
     <ExceptionsNote/>
-    if @replay.closed is some(closed) {
-      <p class="headline">
-        <b>"Closes {short_date(closed)}"</b>
-        " {how_much_sooner(closed, @actual)}"
-      </p>
-      <p class="effect">{effect(@actual, @replay, season.terms.quota)}</p>
-    } else if @may_yet_close {
-      <p class="headline"><b>"Too soon to say"</b></p>
-      <p class="effect">
-        "The reports received so far don't reach the quota by {short_date(@judged)}, even if "
-        "they're moved up to the deadline."
-      </p>
-    } else {
-      <p class="headline"><b>"No closure"</b></p>
-      <p class="effect">
-        "The tally wouldn't have reached the quota by {short_date(@judged)}, so the catch would be "
-        "the same."
-      </p>
+    match @draft_verdict {
+      :closes(closed) => {
+        <p class="headline">
+          <b>"Closes {short_date(closed)}"</b>
+          " {how_much_sooner(closed, @actual)}"
+        </p>
+        <p class="effect">{effect(@actual, @replay, season.terms.quota)}</p>
+      }
+      :too_soon => {
+        <p class="headline"><b>"Too soon to say"</b></p>
+        <p class="effect">
+          "The reports received so far don't reach the quota by {short_date(@judged)}, even if "
+          "they're moved up to the deadline."
+        </p>
+      }
+      :no_closure => {
+        <p class="headline"><b>"No closure"</b></p>
+        <p class="effect">
+          "The tally wouldn't have reached the quota by {short_date(@judged)}, so the catch would "
+          "be the same."
+        </p>
+      }
     }
-    if desk.rival is some(rival) {
-      <RivalClosure rival={rival} closed={@rival_closed} may_yet_close={@may_yet_close}/>
+    if desk.rival is some(rival) and @rival_verdict is some(found) {
+      <RivalClosure rival={rival} found={found}/>
     }
-    if has_reports_out and (@replay.closed else @rival_closed) is not none {
-      which = if @replay.closed is none or @rival_closed is none { "that" } else { "either" }
+    if @may_come_forward {
+      which = if @closures == 1 { "that" } else { "either" }
       <p class="remark">"Reports are still out, and they may bring {which} closure forward."</p>
     }
     if @may_be_corrected {
@@ -72,16 +78,14 @@ pub view Proposal(season: Season, has_reports_out: Bool) {
   </section>
 }
 
-view RivalClosure(rival: Draft, closed: Int?, may_yet_close: Bool) {
+view RivalClosure(rival: Draft, found: Verdict) {
   <p class="under-rival">
     "Under the rival: "
     <b>
-      if closed is some(day) {
-        "closes {short_date(day)}"
-      } else if may_yet_close {
-        "too soon to say"
-      } else {
-        "no closure"
+      match found {
+        :closes(day) => "closes {short_date(day)}"
+        :too_soon => "too soon to say"
+        :no_closure => "no closure"
       }
     </b>
     <small>

@@ -1,7 +1,7 @@
 // Says which figures may still change, so that nobody quotes them as final.
 import ../desk
 import ../rules/calendar { full_date }
-import ../rules/finality { final_day, is_provisional, provisional_years }
+import ../rules/outlook { final_day, is_provisional, provisional_years }
 import ../rules/season { Season }
 
 pub view ProvisionalUntil(season: Season) {

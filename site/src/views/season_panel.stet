@@ -48,7 +48,7 @@ view OpenSeason(season: Season) {
     </div>
     <div class="verdicts">
       <Overshoot season={season} unreported={@unreported}/>
-      <Proposal season={season} has_reports_out={@unreported > 0}/>
+      <Proposal season={season}/>
     </div>
   </section>
   <div class="details">

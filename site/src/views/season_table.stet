@@ -4,13 +4,14 @@ import extra/data_table
 import ../desk
 import ../rules/calendar { Day, short_date, time_of_year }
 import ../rules/draft { Draft }
-import ../rules/estimate { has_reports_out }
 import ../rules/outcome { outcome }
+import ../rules/outlook { Verdict, verdict }
 import ../rules/season { Season }
 import ../rules/treaty { counted_seasons }
 import ./words { tonnes }
 
-// A closure is a time of year, so that seasons sort by how early they closed.
+// A closure is a time of year, so that seasons sort by how early they closed. "Would close" is
+// sorted by `would_close`, and shows the `verdict`.
 data Line {
   year: Int,
   quota: Int,
@@ -18,7 +19,7 @@ data Line {
   overshoot: Int,
   would_close: Day?,
   would_overshoot: Int,
-  may_yet_close: Bool,
+  verdict: Verdict,
 }
 
 Line is fields.Fields
@@ -32,11 +33,19 @@ fn line_for(season: Season, draft: Draft) -> Line {
     overshoot: actual.overshoot,
     would_close: replay.closed.map(day => time_of_year(day)),
     would_overshoot: replay.overshoot,
-    may_yet_close: replay.closed is none and has_reports_out(desk.archive, season),
+    verdict: verdict(desk.archive, season, replay.closed),
   }
 }
 
 fn closure_text(closed: Day?) -> Text { closed.map(day => short_date(day)) else "Never" }
+
+fn verdict_text(found: Verdict) -> Text {
+  match found {
+    :closes(day) => short_date(day)
+    :too_soon => "Too soon"
+    :no_closure => "Never"
+  }
+}
 
 fn show_season(year: Int) {
   desk.zoom_into(year)
@@ -68,9 +77,7 @@ pub view SeasonTable() {
         "quota" => "{tonnes(line.quota)}"
         "closed" => "{closure_text(line.closed)}"
         "overshoot" => <span class="actual">{tonnes(line.overshoot)}</span>
-        "would_close" => <span class="proposed">
-          if line.may_yet_close { "Too soon" } else { {closure_text(line.would_close)} }
-        </span>
+        "would_close" => <span class="proposed">{verdict_text(line.verdict)}</span>
         else => <span class="proposed">{tonnes(line.would_overshoot)}</span>
       }
     }

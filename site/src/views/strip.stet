@@ -2,10 +2,10 @@
 import ../desk
 import ../rules/calendar { day_of }
 import ../rules/curves { curves }
-import ../rules/estimate { may_be_incomplete }
 import ../rules/fleet { Fleet }
 import ../rules/invent { first_year, last_year, record_ends, record_opens }
 import ../rules/outcome { outcome }
+import ../rules/outlook { may_be_incomplete }
 import ../rules/running { add_up }
 import ../rules/season { Season }
 import ./plot { Layer, area, percent_along }

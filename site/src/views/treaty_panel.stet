@@ -1,9 +1,9 @@
 // The delegates' question: what each deadline saves, and what it asks of the fleets.
 import ../desk
 import ../rules/calendar { full_date }
-import ../rules/estimate { has_reports_out }
+import ../rules/outlook { unsettled_years }
 import ../rules/stakes { stakes }
-import ../rules/treaty { Bargain, bargain, counted_seasons }
+import ../rules/treaty { Bargain, bargain }
 import ./exceptions { ExceptionsEditor, ExceptionsNote }
 import ./proposal { DeadlineSlider }
 import ./provisional { ProvisionalSeasons }
@@ -16,9 +16,7 @@ const usual_proposals: List<Int> = [0, 3, 7, 14, 21, 30, 45, 60, 90]
 
 pub view TreatyPanel() {
   live actual = bargain(desk.archive, none)
-  live unsettled = counted_seasons(desk.archive)
-    .filter(it => has_reports_out(desk.archive, it))
-    .map(it => "{it.terms.year}")
+  live unsettled = unsettled_years(desk.archive).map(year => "{year}")
   live proposed = bargain(desk.archive, desk.draft)
   live by_fleet = stakes(desk.archive, desk.draft)
 
