@@ -37,9 +37,9 @@ test "a draft can be kept, changed and swapped by the keyboard alone" {
   }
 
   named = "Exceptions: Norvik 1 day, Skerry exempt. Deadlines cover corrections"
-  expect tab.texts(css(".proposal .exceptions")) == [named]
+  expect tab.texts(css(".proposal .fine-print")) == [named]
   for key in ["tab", "tab", "tab", "tab", "tab", "enter"] { tab.press(key) }
-  expect tab.count(css(".proposal .exceptions")) == 0
+  expect tab.count(css(".proposal .fine-print")) == 0
   expect tab.has_text(css(".under-rival"), named)
 }
 

@@ -6,8 +6,8 @@ import ../rules/fleet { Fleet }
 import ../rules/season { Season }
 import ../rules/treaty { is_late }
 import ./axes { Gridlines, Months }
+import ./draft_words { deadline_text }
 import ./drag { DragArea }
-import ./exceptions { fleet_terms }
 import ./plot { Layer, percent_along }
 import ./words { days }
 
@@ -92,7 +92,7 @@ view Deadlines(draft: Draft, right: Int) {
 view Legend(draft: Draft) {
   <ul class="legend terms">
     for fleet in Fleet.all.reversed() {
-      <li class="fleet-{fleet.name}"><i class="swatch fleet"></i>{fleet_terms(draft, fleet)}</li>
+      <li class="fleet-{fleet.name}"><i class="swatch fleet"></i>{deadline_text(draft, fleet)}</li>
     }
   </ul>
   <ul class="legend">

@@ -1,6 +1,4 @@
-.headline b, .deadline-slider b { color: var(--deadline) }
-.deadline-slider { gap: 0; margin-top: 0.2rem; font-weight: 400 }
-.deadline-slider input { width: 100%; --primary: var(--deadline); --primary-text: var(--deadline); --ring: var(--deadline) }
+.headline b { color: var(--deadline) }
 .effect { font-size: 0.9rem }
 .under-rival { margin-top: 0.5rem; padding-top: 0.4rem; border-top: 1px solid var(--rule); font-size: 0.9rem }
 .under-rival small { display: block; color: var(--muted-foreground); font-size: 0.85rem }

@@ -1,28 +1,14 @@
-// The general deadline, and what the draft and any rival would have done to a season.
+// What the draft and any rival would have done to a season.
 import ../desk
 import ../rules/calendar { short_date }
 import ../rules/closure { closing_day }
-import ../rules/draft { Draft, are_corrections_covered, longest_deadline }
+import ../rules/draft { Draft, are_corrections_covered }
 import ../rules/outcome { Outcome, outcome }
 import ../rules/outlook { Verdict, has_reports_out, is_provisional, verdict }
 import ../rules/season { Season }
-import ./exceptions { ExceptionsNote, other_terms }
+import ./draft_editor { DeadlineSlider }
+import ./draft_words { FinePrint, WholeDraft }
 import ./words { days, percent, tonnes }
-
-pub view DeadlineSlider(label: Str, words: Str = "Report within") {
-  <label class="deadline-slider">
-    <span>"{words} " <b>{days(desk.draft.general)}</b></span>
-    <input
-      type="range"
-      aria-label={label}
-      aria-valuetext={days(desk.draft.general)}
-      min={0}
-      max={longest_deadline}
-      value={desk.draft.general}
-      on.input={desk.set_deadline(value)}
-    />
-  </label>
-}
 
 pub view Proposal(season: Season) {
   live actual = outcome(season, none)
@@ -41,7 +27,7 @@ pub view Proposal(season: Season) {
   <section class="proposal">
     <h3>"With a deadline"</h3>
     <DeadlineSlider label="Reporting deadline"/>
-    <ExceptionsNote/>
+    <FinePrint/>
     match @draft_verdict {
       :closes(closed) => {
         <p class="headline">
@@ -88,10 +74,7 @@ view RivalClosure(rival: Draft, found: Verdict) {
         :no_closure => "no closure"
       }
     </b>
-    <small>
-      "Report within {days(rival.general)}"
-      if other_terms(rival) is some(named) { ". {named}" }
-    </small>
+    <small><WholeDraft draft={rival}/></small>
   </p>
 }
 

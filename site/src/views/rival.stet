@@ -6,7 +6,7 @@ import ../rules/draft { Draft }
 import ../rules/fleet { Fleet }
 import ../rules/stakes { Stakes, stakes }
 import ../rules/treaty { Bargain, bargain }
-import ./exceptions { covers_corrections_label }
+import ./draft_words { clause_text, covers_corrections_label, covers_text }
 import ./words { days, percent, signed_tonnes, tonnes }
 
 pub view RivalButtons() {
@@ -28,18 +28,6 @@ pub view RivalButtons() {
 // Only weights have a difference.
 data Line { name: Text, draft: Text, rival: Text, difference: Text = "" }
 Line is fields.Fields
-
-fn clause_text(draft: Draft, fleet: Fleet) -> Text {
-  match draft.clause(fleet) {
-    :general => "General"
-    :own(limit) => days(limit)
-    :exempt => "Exempt"
-  }
-}
-
-fn covers_text(draft: Draft) -> Text {
-  if draft.covers_corrections { "Yes" } else { "No" }
-}
 
 // The general deadlines, each fleet that either draft makes an exception of, and then corrections,
 // if either covers them.

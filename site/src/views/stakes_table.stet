@@ -4,7 +4,7 @@ import extra/data_table
 import ../desk
 import ../rules/fleet { Fleet }
 import ../rules/stakes { Stake, Stakes, costs_of_exempting }
-import ./exceptions { ExceptionsNote }
+import ./draft_words { FinePrint }
 import ./words { percent, signed_tonnes, tonnes }
 
 // The total's line has no fleet. Nor has it a cost if exempt, since those don't add up.
@@ -34,7 +34,7 @@ pub view StakesTable(stakes: Stakes) {
   live table =
     data_table.table(lines(stakes, @costs), line => line.fleet?.name else "all", @columns)
 
-  <ExceptionsNote/>
+  <FinePrint/>
   <data_table.Table table={@table} label="Who hides it, and who pays" class="by-fleet">
     view cell(line, field) {
       match field {

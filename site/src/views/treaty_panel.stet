@@ -4,8 +4,8 @@ import ../rules/calendar { full_date }
 import ../rules/outlook { unsettled_years }
 import ../rules/stakes { stakes }
 import ../rules/treaty { Bargain, bargain }
-import ./exceptions { ExceptionsEditor, ExceptionsNote }
-import ./proposal { DeadlineSlider }
+import ./draft_editor { DraftEditor }
+import ./draft_words { FinePrint }
 import ./provisional { ProvisionalSeasons }
 import ./rival { Comparison, RivalButtons }
 import ./season_table { SeasonTable }
@@ -33,8 +33,7 @@ pub view TreatyPanel() {
     <div class="sides">
       <div>
         <h3>"The draft"</h3>
-        <DeadlineSlider label="Treaty deadline" words="General deadline:"/>
-        <ExceptionsEditor/>
+        <DraftEditor/>
         if @actual.seasons > 0 {
           <Summary actual={@actual} proposed={@proposed}/>
           <Bars actual={@actual}/>
@@ -66,7 +65,7 @@ pub view TreatyPanel() {
       <section class="by-season">
         <h3>"Season by season"</h3>
         <ProvisionalSeasons/>
-        <ExceptionsNote/>
+        <FinePrint/>
         <SeasonTable/>
       </section>
     }
@@ -88,7 +87,7 @@ view Summary(actual: Bargain, proposed: Bargain) {
       <b>"{tonnes(@spared)} less"</b>
       " overshoot, or {percent(@spared, actual.overshoot)}% of it"
     </p>
-    <ExceptionsNote/>
+    <FinePrint/>
   </div>
 }
 

@@ -1,35 +1,14 @@
-// A draft's exceptions, and whether it covers corrections: how they're set, and how they're named
-// beside a replay.
+// The controls that edit the draft: its general deadline, its exceptions and the box for
+// corrections.
 import ../bookmark { clause_part, read_clause }
 import ../desk
-import ../rules/draft { Draft, longest_deadline }
+import ../rules/draft { longest_deadline }
 import ../rules/fleet { Fleet }
+import ./draft_words { covers_corrections_label }
 import ./words { days }
 
-// Gives a fleet's terms, such as "Meridian 14 days" or "Skerry exempt".
-pub fn fleet_terms(draft: Draft, fleet: Fleet) -> Text {
-  "{fleet.short} {draft.deadline(fleet).map(it => days(it)) else "exempt"}"
-}
-
-pub const covers_corrections_label = "Deadlines cover corrections"
-
-// All of a draft's terms but its general deadline. Returns none if it has no others.
-pub fn other_terms(draft: Draft) -> Text? {
-  var terms = List<Text>()
-  if draft.has_exceptions() {
-    excepted = Fleet.all.reversed().filter(fleet => draft.clause(fleet) != :general)
-    terms.push("Exceptions: {excepted.map(fleet => fleet_terms(draft, fleet)).join(", ")}")
-  }
-
-  if draft.covers_corrections { terms.push(covers_corrections_label) }
-  if terms.is_empty() { none } else { terms.join(". ") }
-}
-
-pub view ExceptionsNote() {
-  if other_terms(desk.draft) is some(named) { <p class="exceptions">{named}</p> }
-}
-
-pub view ExceptionsEditor() {
+pub view DraftEditor() {
+  <DeadlineSlider label="Treaty deadline" words="General deadline:"/>
   <div class="clauses" role="group" aria-label="Each fleet's deadline">
     for fleet in Fleet.all.reversed() { <ClausePicker fleet={fleet}/> }
     // A button that was really disabled would drop the keyboard's focus as soon as it was pressed.
@@ -44,6 +23,21 @@ pub view ExceptionsEditor() {
       on.change={desk.set_covers_corrections(checked)}
     />
     {covers_corrections_label}
+  </label>
+}
+
+pub view DeadlineSlider(label: Str, words: Str = "Report within") {
+  <label class="deadline-slider">
+    <span>"{words} " <b>{days(desk.draft.general)}</b></span>
+    <input
+      type="range"
+      aria-label={label}
+      aria-valuetext={days(desk.draft.general)}
+      min={0}
+      max={longest_deadline}
+      value={desk.draft.general}
+      on.input={desk.set_deadline(value)}
+    />
   </label>
 }
 

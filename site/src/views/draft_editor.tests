@@ -1,6 +1,6 @@
 import test_tabs { css, open_tab }
 import ../histories { in_hindsight }
-import ../page_helpers { chosen, the_box }
+import ../page_helpers { chosen }
 
 with test_tabs
 
@@ -18,18 +18,6 @@ test "each fleet can follow the general deadline, have its own or be exempt" {
   expect tab.texts(css(".bar[aria-pressed=true] .remaining")) == ["18,553 t"]
 }
 
-test "exceptions are named beside each replay, and nothing is said when there are none" {
-  tab = open_tab("/?deadline=30&meridian=14&calder=30&skerry=exempt")
-  tab.click(css(".bar .name", text: "3 days"))
-  for place in [".proposal", ".treaty .summary", ".treaty .stakes", ".treaty .by-season"] {
-    expect tab.texts(css("{place} .exceptions"))
-      == ["Exceptions: Meridian 14 days, Calder 30 days, Skerry exempt"]
-  }
-
-  tab.click("Clear exceptions")
-  expect tab.count(css(".exceptions")) == 0 and tab.value("Treaty deadline") == "3"
-}
-
 test "exempting every fleet changes nothing, and one button clears them all" {
   tab = open_tab(in_hindsight)
   for fleet in Fleet.all { tab.type("{fleet.short}'s deadline", "Exempt") }
@@ -44,23 +32,7 @@ test "exempting every fleet changes nothing, and one button clears them all" {
 test "exceptions can be set before any season has ended" {
   tab = open_tab("/?known=2006-02-05&fished=2006-02-05")
   tab.type("Meridian's deadline", "14 days")
-  expect tab.texts(css(".proposal .exceptions")) == ["Exceptions: Meridian 14 days"]
+  expect tab.texts(css(".proposal .fine-print")) == ["Exceptions: Meridian 14 days"]
   tab.type("Date known", "2021-08-14")
   expect chosen(tab)[0] == "14"
-}
-
-test "a draft that covers corrections says so beside each replay, with or without exceptions" {
-  (link, named) = each(
-    ("", "Deadlines cover corrections"),
-    ("&skerry=exempt", "Exceptions: Skerry exempt. Deadlines cover corrections"),
-  )
-  tab = open_tab("/?corrections=yes{link}")
-  tab.click("Keep the draft as the rival")
-  for place in [".proposal", ".treaty .summary", ".treaty .stakes", ".treaty .by-season"] {
-    expect tab.texts(css("{place} .exceptions")) == [named]
-  }
-
-  tab.click(the_box)
-  expect tab.texts(css(".exceptions")).all(it => it == "Exceptions: Skerry exempt")
-  expect tab.texts(css(".under-rival small")) == ["Report within 7 days. {named}"]
 }

@@ -1,0 +1,1 @@
+.fine-print { color: var(--deadline); font-size: 0.85rem }
