@@ -18,7 +18,7 @@ test "exceptions and a rival fit a phone, with the two drafts still side by side
   )
   tab.resize(each(320, 360), 740)
   expect not tab.overflows_horizontally(css("html"))
-  for part in [".comparison", ".by-fleet", ".clauses", ".proposal"] {
+  for part in [".comparison", ".by-fleet", ".clauses", ".season-replay"] {
     expect not tab.overflows_horizontally(css(part))
   }
 
@@ -37,9 +37,9 @@ test "a draft can be kept, changed and swapped by the keyboard alone" {
   }
 
   named = "Exceptions: Norvik 1 day, Skerry exempt. Deadlines cover corrections"
-  expect tab.texts(css(".proposal .fine-print")) == [named]
+  expect tab.texts(css(".season-replay .fine-print")) == [named]
   for key in ["tab", "tab", "tab", "tab", "tab", "enter"] { tab.press(key) }
-  expect tab.count(css(".proposal .fine-print")) == 0
+  expect tab.count(css(".season-replay .fine-print")) == 0
   expect tab.has_text(css(".under-rival"), named)
 }
 

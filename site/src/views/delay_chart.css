@@ -10,7 +10,7 @@
 .due { color: var(--deadline) }
 .own { stroke: var(--fleet); stroke-width: 3 }
 .swatch.stroke.dashed { border-top-style: dashed }
-.terms .swatch { width: 0.65rem; height: 0.65rem; border-radius: 50% }
+.deadlines .swatch { width: 0.65rem; height: 0.65rem; border-radius: 50% }
 
 @media (max-width: 40rem) {
   .dots { stroke-width: 3.5 }

@@ -90,7 +90,7 @@ view Deadlines(draft: Draft, right: Int) {
 }
 
 view Legend(draft: Draft) {
-  <ul class="legend terms">
+  <ul class="legend deadlines">
     for fleet in Fleet.all.reversed() {
       <li class="fleet-{fleet.name}"><i class="swatch fleet"></i>{deadline_text(draft, fleet)}</li>
     }

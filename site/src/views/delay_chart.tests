@@ -57,7 +57,7 @@ test "a report is late against its own fleet's deadline, and an exempt fleet's n
 
 test "each fleet's deadline is named and drawn, and the general one only while a fleet follows it" {
   tab = open_tab("/?deadline=7&meridian=30&tessaly=14&calder=30&skerry=exempt")
-  expect tab.texts(css(".delays .terms li"))
+  expect tab.texts(css(".delays .deadlines li"))
     == ["Meridian 30 days", "Tessaly 14 days", "Calder 30 days", "Norvik 7 days", "Skerry exempt"]
   expect tab.count(css(".delays .own")) == 3 and tab.count(css(".delays .deadline")) == 1
   lines = ["meridian", "tessaly", "calder"].map(fleet => {

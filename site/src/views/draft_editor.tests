@@ -22,7 +22,7 @@ test "exempting every fleet changes nothing, and one button clears them all" {
   tab = open_tab(in_hindsight)
   for fleet in Fleet.all { tab.type("{fleet.short}'s deadline", "Exempt") }
   expect tab.texts(css(".remaining")) == List.filled(10, "75,551 t")
-  expect tab.texts(css(".proposal .headline")) == ["Closes 24 Jul the same day"]
+  expect tab.texts(css(".season-replay .headline")) == ["Closes 24 Jul the same day"]
 
   tab.press_in("Clear exceptions", "enter")
   expect chosen(tab) == List.filled(5, "general") and tab.is_focused("Clear exceptions")
@@ -32,7 +32,7 @@ test "exempting every fleet changes nothing, and one button clears them all" {
 test "exceptions can be set before any season has ended" {
   tab = open_tab("/?known=2006-02-05&fished=2006-02-05")
   tab.type("Meridian's deadline", "14 days")
-  expect tab.texts(css(".proposal .fine-print")) == ["Exceptions: Meridian 14 days"]
+  expect tab.texts(css(".season-replay .fine-print")) == ["Exceptions: Meridian 14 days"]
   tab.type("Date known", "2021-08-14")
   expect chosen(tab)[0] == "14"
 }

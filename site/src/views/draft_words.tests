@@ -6,7 +6,7 @@ with test_tabs
 test "exceptions are named beside each replay, and nothing is said when there are none" {
   tab = open_tab("/?deadline=30&meridian=14&calder=30&skerry=exempt")
   tab.click(css(".bar .name", text: "3 days"))
-  for place in [".proposal", ".treaty .summary", ".treaty .stakes", ".treaty .by-season"] {
+  for place in [".season-replay", ".treaty .summary", ".treaty .stakes", ".treaty .by-season"] {
     expect tab.texts(css("{place} .fine-print"))
       == ["Exceptions: Meridian 14 days, Calder 30 days, Skerry exempt"]
   }
@@ -22,7 +22,7 @@ test "a draft that covers corrections says so beside each replay, with or withou
   )
   tab = open_tab("/?corrections=yes{link}")
   tab.click("Keep the draft as the rival")
-  for place in [".proposal", ".treaty .summary", ".treaty .stakes", ".treaty .by-season"] {
+  for place in [".season-replay", ".treaty .summary", ".treaty .stakes", ".treaty .by-season"] {
     expect tab.texts(css("{place} .fine-print")) == [named]
   }
 

@@ -46,7 +46,7 @@ test "a replay is provisional on the eve of a report that the estimate doesn't e
     ("2006-11-23", "Closes 18 Aug", true),
   ] {
     tab.type("Date known", known)
-    expect tab.texts(css(".proposal .headline b")) == [verdict]
+    expect tab.texts(css(".season-replay .headline b")) == [verdict]
     expect season_note(tab) == ["Provisional until 31 Dec 2007."]
     expect treaty_note(tab) == one_named(2006)
     for panel in [".season", ".treaty"] {
@@ -57,7 +57,7 @@ test "a replay is provisional on the eve of a report that the estimate doesn't e
 
 test "the treaty names a season that corrections will move, and not the one that's still open" {
   tab = open_tab("/?history=3&known=2024-01-06&fished=2024-01-06&deadline=45&corrections=yes")
-  replay = css(".season-table tr:has([aria-label='Show 2023']) .proposed")
+  replay = css(".season-table tr:has([aria-label='Show 2023']) .replayed")
   expect tab.texts(replay) == ["9 Sep", "2,407 t"]
   expect treaty_note(tab) == one_named(2023)
   expect tab.texts(css(".overshoot .headline b")) == ["Still open"]
@@ -73,7 +73,7 @@ test "what's provisional doesn't depend on the drafts, or on whose reports are s
     "/?history=1&known=2021-08-14&fished=2021-07-24&deadline=7&corrections=yes&rival=7"
   )
   for (draft, rival) in [("5 Jul", "6 Jul"), ("6 Jul", "5 Jul")] {
-    expect tab.texts(css(".proposal .headline b")) == ["Closes {draft}"]
+    expect tab.texts(css(".season-replay .headline b")) == ["Closes {draft}"]
     expect tab.texts(css(".under-rival b")) == ["closes {rival}"]
     expect season_note(tab) == ["Provisional until 31 Dec 2022."]
     expect treaty_note(tab) == two_named(2020, 2021)

@@ -31,7 +31,7 @@ Line is fields.Fields
 
 // The general deadlines, each fleet that either draft makes an exception of, and then corrections,
 // if either covers them.
-fn terms(draft: Draft, rival: Draft) -> List<Line> {
+fn wordings(draft: Draft, rival: Draft) -> List<Line> {
   var lines = [
     Line { name: "General deadline", draft: days(draft.general), rival: days(rival.general) },
   ].list()
@@ -86,15 +86,15 @@ fn given_up(draft: Stakes, rival: Stakes) -> List<Line> {
   lines + [weights("All fleets give up", draft.overall.gives_up, rival.overall.gives_up)]
 }
 
-// `proposed` and `by_fleet` are the draft's figures. Until a season has ended, there are only
-// terms.
-pub view Comparison(rival: Draft, proposed: Bargain, by_fleet: Stakes) {
+// `replayed` and `by_fleet` are the draft's figures. Until a season has ended there are none, and
+// only what the two drafts say is compared.
+pub view Comparison(rival: Draft, replayed: Bargain, by_fleet: Stakes) {
   live rival_bargain = bargain(desk.archive, rival)
   live rival_stakes = stakes(desk.archive, rival)
-  live figures: List<Line> = if proposed.seasons == 0 {
+  live figures: List<Line> = if replayed.seasons == 0 {
     []
   } else {
-    totals(proposed, @rival_bargain) + given_up(by_fleet, @rival_stakes)
+    totals(replayed, @rival_bargain) + given_up(by_fleet, @rival_stakes)
   }
 
   live columns = [
@@ -103,7 +103,7 @@ pub view Comparison(rival: Draft, proposed: Bargain, by_fleet: Stakes) {
     data_table.column("rival", "Rival", sortable: false, numeric: true),
     data_table.column("difference", "Draft less rival", sortable: false, numeric: true),
   ]
-  live table = data_table.table(terms(desk.draft, rival) + @figures, line => line.name, @columns)
+  live table = data_table.table(wordings(desk.draft, rival) + @figures, line => line.name, @columns)
 
   <data_table.Table
     table={@table}

@@ -81,7 +81,7 @@ test "dropping the rival leaves the draft, and hands on the focus" {
   expect tab.address() == "{in_hindsight}&deadline=30&meridian=14"
 }
 
-test "until a season has ended, only the terms are compared" {
+test "until a season has ended, only what the two drafts say is compared" {
   tab = open_tab("/?known=2006-02-05&fished=2006-02-05&rival=21")
   expect rows(tab) == ["General deadline 7 days 21 days"]
 }

@@ -8,8 +8,8 @@ import ./delay_chart { DelayChart }
 import ./fleet_table { FleetTable }
 import ./mail_list { MailList }
 import ./overshoot { Overshoot }
-import ./proposal { Proposal }
 import ./provisional { ProvisionalUntil }
+import ./season_replay { SeasonReplay }
 import ./words { percent, tonnes }
 
 pub view SeasonPanel() {
@@ -48,7 +48,7 @@ view OpenSeason(season: Season) {
     </div>
     <div class="verdicts">
       <Overshoot season={season} unreported={@unreported}/>
-      <Proposal season={season}/>
+      <SeasonReplay season={season}/>
     </div>
   </section>
   <div class="details">

@@ -1,7 +1,7 @@
 .season-table { align-self: start }
 .season-table :global(td), .season-table :global(tbody th) { height: auto; padding-block: 0.2rem }
 .actual { color: var(--over) }
-.proposed { color: var(--deadline) }
+.replayed { color: var(--deadline) }
 
 /* Six columns don't fit a phone, so a season takes two lines, with the replay under what happened. */
 @media (max-width: 44rem) {

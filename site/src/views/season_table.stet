@@ -77,8 +77,8 @@ pub view SeasonTable() {
         "quota" => "{tonnes(line.quota)}"
         "closed" => "{closure_text(line.closed)}"
         "overshoot" => <span class="actual">{tonnes(line.overshoot)}</span>
-        "would_close" => <span class="proposed">{verdict_text(line.verdict)}</span>
-        else => <span class="proposed">{tonnes(line.would_overshoot)}</span>
+        "would_close" => <span class="replayed">{verdict_text(line.verdict)}</span>
+        else => <span class="replayed">{tonnes(line.would_overshoot)}</span>
       }
     }
   </data_table.Table>

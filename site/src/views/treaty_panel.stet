@@ -12,12 +12,12 @@ import ./season_table { SeasonTable }
 import ./stakes_table { StakesTable }
 import ./words { days, percent, tonnes }
 
-const usual_proposals: List<Int> = [0, 3, 7, 14, 21, 30, 45, 60, 90]
+const usual_deadlines: List<Int> = [0, 3, 7, 14, 21, 30, 45, 60, 90]
 
 pub view TreatyPanel() {
   live actual = bargain(desk.archive, none)
   live unsettled = unsettled_years(desk.archive).map(year => "{year}")
-  live proposed = bargain(desk.archive, desk.draft)
+  live replayed = bargain(desk.archive, desk.draft)
   live by_fleet = stakes(desk.archive, desk.draft)
 
   <section class="panel treaty">
@@ -35,7 +35,7 @@ pub view TreatyPanel() {
         <h3>"The draft"</h3>
         <DraftEditor/>
         if @actual.seasons > 0 {
-          <Summary actual={@actual} proposed={@proposed}/>
+          <Summary actual={@actual} replayed={@replayed}/>
           <Bars actual={@actual}/>
         }
       </div>
@@ -45,7 +45,7 @@ pub view TreatyPanel() {
           <RivalButtons/>
           if desk.rival is some(rival) {
             <Unsettled years={@unsettled} effect="change how the two compare"/>
-            <Comparison rival={rival} proposed={@proposed} by_fleet={@by_fleet}/>
+            <Comparison rival={rival} replayed={@replayed} by_fleet={@by_fleet}/>
           } else {
             <p class="remark">"Keep this draft, then write another to see the two side by side."</p>
           }
@@ -79,8 +79,8 @@ view Unsettled(years: List<Text>, effect: Str) {
   }
 }
 
-view Summary(actual: Bargain, proposed: Bargain) {
-  live spared = actual.overshoot - proposed.overshoot
+view Summary(actual: Bargain, replayed: Bargain) {
+  live spared = actual.overshoot - replayed.overshoot
 
   <div class="summary">
     <p class="headline">
@@ -98,7 +98,7 @@ view Bars(actual: Bargain) {
       <span>"Overshoot that remains"</span>
       <span>"Reports hurried"</span>
     </div>
-    for deadline in usual_proposals {
+    for deadline in usual_deadlines {
       found = bargain(desk.archive, desk.draft.with_general(deadline))
       <button
         class="bar plain"

@@ -5,6 +5,7 @@ import ../histories {
 import ../model { all_within, closure, no_draft, overshoot }
 import ../page_helpers { the_box, tonnes_in }
 import ../rules/calendar { date_of, short_date }
+import ../rules/draft { Deadline }
 import ../rules/invent { invent }
 
 with test_tabs
@@ -30,7 +31,7 @@ test "the totals cover the seasons that had ended, and leave out the one that's 
   expect tab.texts(css(".hurried"))[3] == "{(100.0 * F64(slow) / F64(landings.size)).to_fixed(0)}%"
 }
 
-test "pressing a bar proposes its deadline everywhere" {
+test "pressing a bar gives the draft its deadline everywhere" {
   tab = open_tab("/")
   tab.click(css(".bar .name", text: "45 days"))
   expect (tab.value("Reporting deadline"), tab.value("Treaty deadline")) == ("45", "45")
@@ -94,7 +95,6 @@ test "the comparison says so when a season that it counts still has reports out"
 }
 
 type Wait = Int where 0 <= it <= 150
-type Proposed = Int where 0 <= it <= 90
 
 // This isn't so for every draft. With exceptions, a closure can move after the warning has gone, as
 // provisional.tests shows.
@@ -102,7 +102,7 @@ test "with no exceptions, both panels warn of reports that move a replay, and no
   history: Linkable,
   year: Year,
   wait: Wait,
-  deadline: Proposed,
+  deadline: Deadline,
 ) {
   set_time_limit(120s)
   (season, hindsight) = (whole_season(year, history: history), day("2026-12-31"))
@@ -114,7 +114,8 @@ test "with no exceptions, both panels warn of reports that move a replay, and no
     "/?history={history}&fished={year}-12-31&known={date_of(known)}&deadline={deadline}"
   )
   marks = [
-    tab.has_text(css(".proposal"), "Reports are still out") or tab.is_visible("Too soon to say"),
+    tab.has_text(css(".season-replay"), "Reports are still out")
+      or tab.is_visible("Too soon to say"),
     tab.has_text(css(".treaty"), "Reports are still out for {year}."),
   ]
   if will_move { expect marks == [true, true] }
@@ -151,7 +152,7 @@ test "the headline, the bars and the table follow the box, but None and the repo
   expect tab.has_text(css(".treaty"), "3 seasons had ended")
   expect tab.texts(css(".treaty .headline")) == ["8,514 t less overshoot, or 86% of it"]
   expect [1, 9].map(at => tab.texts(css(".remaining"))[at]) == ["1,350 t", "9,864 t"]
-  expect tab.texts(css(".season-table .proposed"))
+  expect tab.texts(css(".season-table .replayed"))
     == ["11 Aug", "162 t", "15 Jun", "500 t", "17 Jul", "688 t"]
   expect not tab.has_text(css(".treaty"), "figures that are corrected upward later")
   hurried = tab.texts(css(".hurried"))

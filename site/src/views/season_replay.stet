@@ -10,7 +10,7 @@ import ./draft_editor { DeadlineSlider }
 import ./draft_words { FinePrint, WholeDraft }
 import ./words { days, percent, tonnes }
 
-pub view Proposal(season: Season) {
+pub view SeasonReplay(season: Season) {
   live actual = outcome(season, none)
   live replay = outcome(season, desk.draft)
   live rival_verdict =
@@ -24,7 +24,7 @@ pub view Proposal(season: Season) {
   // Reports that come after the season's end can still take it over the quota, but can't close it.
   live judged = min(season.known_on, season.terms.ends)
 
-  <section class="proposal">
+  <section class="season-replay">
     <h3>"With a deadline"</h3>
     <DeadlineSlider label="Reporting deadline"/>
     <FinePrint/>

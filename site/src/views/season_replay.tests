@@ -15,13 +15,13 @@ test "a deadline's closure and overshoot come from the reports received by the d
   tab = open_tab("/")
   tab.type("Date known", date)
   tab.type("Reporting deadline", "{deadline}")
-  expect tab.texts(css(".proposal .headline"))
+  expect tab.texts(css(".season-replay .headline"))
     == ["Closes {short_date(closed)} {day("2021-07-24") - closed} days sooner"]
   share = (F64(left) / 180.0).to_fixed(0)
   expect tab.texts(css(".effect")) == [
     "{spared.with_commas()} t stays in the sea, leaving an overshoot of {left.with_commas()} t ({share}%).",
   ]
-  expect tab.count(css(".proposal .remark")) == (if date == "2021-08-14" { 1 } else { 0 })
+  expect tab.count(css(".season-replay .remark")) == (if date == "2021-08-14" { 1 } else { 0 })
 
   expect tab.texts(css(".would-close")) == ["Would close {short_date(closed)}"]
   (x, y) = last_point(tab, "path.replay")
@@ -34,7 +34,7 @@ test "a replay doesn't use reports that were still out, though a deadline would 
     and it < day("2021-07-23")
   tab = open_tab("/")
   tab.type("Date known", "2021-07-23")
-  expect tab.texts(css(".proposal .headline")) == ["Too soon to say"]
+  expect tab.texts(css(".season-replay .headline")) == ["Too soon to say"]
   expect tab.count(css(".would-close")) == 0
 }
 
@@ -45,7 +45,7 @@ test "a deadline that's too loose to matter changes nothing" {
   tab = open_tab("/")
   tab.click("Zoom into 2006")
   tab.type("Reporting deadline", "90")
-  expect tab.has_text(css(".proposal .headline"), "the same day")
+  expect tab.has_text(css(".season-replay .headline"), "the same day")
   expect tab.is_visible("The reported catch would be the same.")
 }
 
@@ -59,21 +59,21 @@ test "a replay says that there's no closure only once the season is over and its
     ("2010-12-31", "No closure"),
   )
   tab = open_tab("/?history={under_without_closing}&fished=2009-12-31&known={known}")
-  expect tab.texts(css(".proposal .headline")) == [verdict]
+  expect tab.texts(css(".season-replay .headline")) == [verdict]
   expect tab.count(css(".would-close")) == 0
 }
 
 test "it's too soon to say on the first day of the record, when nothing is thought to be out" {
   tab = open_tab("/?fished=2006-01-01&known=2006-01-01")
   expect tab.is_visible("Nothing is thought to be unreported yet.")
-  expect tab.texts(css(".proposal .headline")) == ["Too soon to say"]
+  expect tab.texts(css(".season-replay .headline")) == ["Too soon to say"]
 }
 
 test "a deadline can close a season that really stayed open" {
   season = whole_season(2023, history: over_without_closing)
   closed = closure(season, day("2024-12-31"), draft: all_within(7)) else panic("it never closes")
   tab = open_tab("/?history={over_without_closing}&fished=2023-12-31&known=2024-12-31")
-  expect tab.texts(css(".proposal .headline"))
+  expect tab.texts(css(".season-replay .headline"))
     == ["Closes {short_date(closed)} instead of staying open"]
 }
 
@@ -114,16 +114,16 @@ test "the season's replay follows the exceptions" {
     ),
   )
   tab = open_tab(link)
-  expect tab.texts(css(".proposal .headline")) == [headline]
+  expect tab.texts(css(".season-replay .headline")) == [headline]
   expect tab.texts(css(".effect")) == [words]
 }
 
 // What's said of the closure under the draft, and then under the rival.
 fn verdicts(tab: BrowserTab) -> List<Text> {
-  tab.texts(css(".proposal .headline b, .under-rival b"))
+  tab.texts(css(".season-replay .headline b, .under-rival b"))
 }
 
-test "the rival's closing date is given with its terms, and only if there's a rival" {
+test "the rival's closing date is given with its deadlines, and only if there's a rival" {
   tab = open_tab(
     "{in_hindsight}&deadline=14&meridian=0&tessaly=0&norvik=exempt&skerry=exempt&rival=7"
   )
@@ -149,7 +149,7 @@ test "both closing dates follow the date known, and are marked while reports are
 
   tab.type("Date known", "2026-12-31")
   expect verdicts(tab) == ["Closes 4 Jul", "closes 27 Jun"]
-  expect tab.count(css(".proposal .remark")) == 0
+  expect tab.count(css(".season-replay .remark")) == 0
 }
 
 test "a rival can close a season that the draft doesn't, or leave one open" {
@@ -167,7 +167,9 @@ test "a rival can close a season that the draft doesn't, or leave one open" {
   expect tab.texts(css(".under-rival b")) == ["no closure"]
 }
 
-fn replay(tab: BrowserTab) -> Text { tab.texts(css(".proposal .headline, .effect")).join(". ") }
+fn replay(tab: BrowserTab) -> Text {
+  tab.texts(css(".season-replay .headline, .effect")).join(". ")
+}
 
 test "ticking the box closes a season sooner, and leaves the chart of delays alone" {
   tab = open_tab(in_hindsight)
@@ -262,7 +264,7 @@ test "corrections are warned of only while either draft covers them" {
   expect not tab.is_visible(corrections_warning)
   for step in [the_box, "Swap the two"] {
     tab.click(step)
-    expect tab.has_text(css(".proposal"), corrections_warning)
+    expect tab.has_text(css(".season-replay"), corrections_warning)
   }
 
   tab.click("Drop the rival")
@@ -288,7 +290,7 @@ test "too soon to say becomes no closure on the same day for the draft, the riva
   ] {
     tab.type("Date known", known)
     expect verdicts(tab) == [draft, rival] and tab.texts(would_close) == [cell]
-    expect tab.count(css(".proposal .remark")) == 0
+    expect tab.count(css(".season-replay .remark")) == 0
     expect tab.is_visible("Provisional until 31 Dec 2024.")
   }
 }
@@ -299,6 +301,6 @@ test "the warning speaks of one closure if the draft closes and its rival doesn'
   )
   expect verdicts(tab) == ["Closes 2 Dec", "too soon to say"]
   expect tab.has_text(css(".effect"), "leaving an overshoot of 358 t")
-  expect tab.texts(css(".proposal .remark"))
+  expect tab.texts(css(".season-replay .remark"))
     == ["Reports are still out, and they may bring that closure forward."]
 }
