@@ -1,4 +1,5 @@
-// The fleets that share the quota. They're all invented.
+// The fleets that share the quota. They're all invented, and go from the quickest to report to the
+// slowest. The season's chart stacks them in that order, from the bottom up.
 
 pub table Fleet | short: Str | title: Str             | habit: Str {
   skerry        | "Skerry"   | "Skerry inshore boats" | "Phone in from the quay"
@@ -7,3 +8,6 @@ pub table Fleet | short: Str | title: Str             | habit: Str {
   tessaly       | "Tessaly"  | "Tessaly longliners"   | "File once a month"
   meridian      | "Meridian" | "Meridian freezers"    | "Report when the ship gets home"
 }
+
+// Every list on the page has them in this order, so that it reads like the chart's layers.
+pub const fleets_top_down: List<Fleet> = Fleet.all.reversed()

@@ -17,6 +17,23 @@ pub const last_season_ends: Day = day_of(last_year, 12, 31)
 // The record runs on for a year, which is long enough for the last correction to come in.
 pub const record_ends: Day = day_of(last_year + 1, 12, 31)
 
+// How the claims below add up to a season being all in by the end of the next year:
+// - A straggle is at most five times its scale, and no scale is over 6, so it's at most 30.
+// - Calder's straggles are in weeks, so no first report takes more than 10 + 7 × 30 = 220 days.
+// - Two corrections of at most 70 days each bring that to 360.
+// So even a landing on 31 December has its last figure within 365 days. These bounds are only what
+// the proof needs, and no first report really takes 120 days.
+const largest_scale = 6.0
+const longest_straggle = 30
+const slowest_first_report = 220
+const most_corrections = 2
+const longest_correction_wait = 70
+const days_in_a_year = 365
+
+// A fleet can average more than one landing a day, which a single chance couldn't give. So it has
+// this many tries, which share that average between them.
+const tries_a_day = 2
+
 // A fleet's share of the fishing, which drifts from the first season to the last.
 table shares(fleet: Fleet) -> (F64, F64) {
   :skerry   => (0.16, 0.09)
@@ -56,7 +73,7 @@ pub fn invent(seed: Int) -> Archive {
 // What would be landed if the fishery were never closed.
 fn fish_all_year(edit rng: Rng, terms: Terms) -> Season {
   claim result.terms == terms
-  claim result.landings.all(it => it.latest().received <= terms.ends + 365)
+  claim result.landings.all(it => it.latest().received <= terms.ends + days_in_a_year)
 
   // In a good year the quota could be caught twice over, and in a poor one just once.
   daily_tonnes = F64(terms.quota) / 365.0 * (1.15 + 1.15 * rng.float())
@@ -67,8 +84,8 @@ fn fish_all_year(edit rng: Rng, terms: Terms) -> Season {
     for fleet in Fleet.all {
       (early, late) = shares(fleet)
       landings = daily_tonnes * weather * (early + (late - early) * era) / habits(fleet).tonnes
-      for _ in 0..2 {
-        if rng.chance(landings / 2.0) { season.add(land(edit rng, fleet, day)) }
+      for _ in 0..tries_a_day {
+        if rng.chance(landings / F64(tries_a_day)) { season.add(land(edit rng, fleet, day)) }
       }
     }
   }
@@ -90,18 +107,19 @@ fn stopped_at_closure(season: Season) -> Season {
 }
 
 fn land(edit rng: Rng, fleet: Fleet, fished: Day) -> Landing {
-  claim result.latest().received <= fished + 365
+  claim result.latest().received <= fished + days_in_a_year
 
   usual = habits(fleet)
   received = fished + delay(edit rng, fleet, fished)
   tonnes = whole_tonnes(usual.tonnes * (0.5 + rng.float()))
   var landing = Landing(fleet, fished, Figure { received, tonnes })
-  while landing.corrections.size < 2 and rng.chance(usual.corrected) {
-    invariant landing.latest().received <= received + 70 * landing.corrections.size
+  while landing.corrections.size < most_corrections and rng.chance(usual.corrected) {
+    invariant landing.latest().received
+      <= received + longest_correction_wait * landing.corrections.size
 
     corrected = whole_tonnes(F64(landing.tonnes()) * (1.0 + usual.bias + 0.12 * rng.normal()))
     if corrected == landing.tonnes() { break }
-    wait = rng.between(10, 70)
+    wait = rng.between(10, longest_correction_wait)
     landing.correct(Figure { received: landing.latest().received + wait, tonnes: corrected })
   }
 
@@ -112,6 +130,8 @@ fn whole_tonnes(weight: F64) -> Int { weight.round().to_int_clamped(1, 1000) }
 
 // How many days a first report takes, as Fleet's `habit` describes it.
 fn delay(edit rng: Rng, fleet: Fleet, fished: Day) -> Int {
+  claim result <= slowest_first_report
+
   date = date_of(fished)
   match fleet {
     :skerry => straggle(edit rng, 1.5)
@@ -124,9 +144,9 @@ fn delay(edit rng: Rng, fleet: Fleet, fished: Day) -> Int {
 
 // A wait that's usually shorter than `scale`, but now and then as much as five times that.
 fn straggle(edit rng: Rng, scale: F64) -> Int {
-  claim if 0.0 <= scale <= 6.0 { result <= 30 }
+  claim if 0.0 <= scale <= largest_scale { result <= longest_straggle }
 
   wait = scale * min(-(1.0 - rng.float()).ln(), 5.0)
-  prove if 0.0 <= scale <= 6.0 { not wait > 30.0 }
+  prove if 0.0 <= scale <= largest_scale { not wait > F64(longest_straggle) }
   wait.floor().to_int_clamped(0, 60)
 }

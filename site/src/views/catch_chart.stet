@@ -3,7 +3,7 @@ import ../desk
 import ../rules/calendar { Day, full_date, short_date }
 import ../rules/closure { closing_day }
 import ../rules/curves { Curves }
-import ../rules/fleet { Fleet }
+import ../rules/fleet { fleets_top_down }
 import ../rules/outcome { outcome }
 import ../rules/running { add_up }
 import ../rules/season { Season, Terms }
@@ -13,12 +13,20 @@ import ./drag { DragArea }
 import ./plot { Layer, area, band, line, percent_along }
 import ./words { tonnes }
 
+// The chart reaches this percentage of the quota, which holds most overshoots, so that the scale
+// seldom moves with the cursors.
+const least_top_percent = 140
+
+// If the catch and its estimate need more, it reaches this percentage of them, to leave a margin.
+const headroom_percent = 104
+
 pub view CatchChart(season: Season, curves: Curves) {
   live terms = season.terms
   live right = @terms.days() - 1
 
   // The scale comes from what's known too, or it would give away how the season ends.
-  live top = max(@terms.quota * 140, curves.overall.likely(@right) * 104) / 100
+  live top =
+    max(@terms.quota * least_top_percent, curves.overall.likely(@right) * headroom_percent) / 100
 
   <div class="chart">
     <Handle
@@ -72,9 +80,9 @@ view Catch(season: Season, curves: Curves, top: Int) {
     <path class="estimate" d={area(List.filled_by(@shown, day => curves.overall.likely(day)))}/>
   </Layer>
   <Layer right={@right} top={top}>
-    // Each fleet is drawn over those that are stacked above it.
-    for at, fleet in reverse Fleet.all key at {
-      <path class="fleet fleet-{fleet.name}" d={area(add_up(@by_fleet[..at + 1], @shown))}/>
+    // Each fleet's area reaches down to the axis, and is then covered by those below it.
+    for fleet in fleets_top_down {
+      <path class="fleet fleet-{fleet.name}" d={area(add_up(@by_fleet[..Int(fleet) + 1], @shown))}/>
     }
     <path class="excess" d={band(@reported, season.terms.quota)}/>
   </Layer>

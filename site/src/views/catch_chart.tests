@@ -3,6 +3,7 @@ import ../histories { day, whole_season }
 import ../model { all_within, closure, counted, reported }
 import ../page_helpers { heights, is_across, is_up, last_point, tonnes_in }
 import ../records { Entry, Logbook, NoSubstitute, Records }
+import ../rules/fleet { Fleet }
 import ../rules/landing { Figure }
 
 with test_tabs

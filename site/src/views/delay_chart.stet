@@ -2,7 +2,7 @@
 // is a diagonal here, which shows why recent weeks seem to have no slow reports.
 import ../desk
 import ../rules/draft { Draft }
-import ../rules/fleet { Fleet }
+import ../rules/fleet { Fleet, fleets_top_down }
 import ../rules/season { Season }
 import ../rules/treaty { is_late }
 import ./axes { Gridlines, Months }
@@ -91,7 +91,7 @@ view Deadlines(draft: Draft, right: Int) {
 
 view Legend(draft: Draft) {
   <ul class="legend deadlines">
-    for fleet in Fleet.all.reversed() {
+    for fleet in fleets_top_down {
       <li class="fleet-{fleet.name}"><i class="swatch fleet"></i>{deadline_text(draft, fleet)}</li>
     }
   </ul>

@@ -3,14 +3,14 @@
 import ../bookmark { clause_part, read_clause }
 import ../desk
 import ../rules/draft { longest_deadline }
-import ../rules/fleet { Fleet }
+import ../rules/fleet { Fleet, fleets_top_down }
 import ./draft_words { covers_corrections_label }
 import ./words { days }
 
 pub view DraftEditor() {
   <DeadlineSlider label="Treaty deadline" words="General deadline:"/>
   <div class="clauses" role="group" aria-label="Each fleet's deadline">
-    for fleet in Fleet.all.reversed() { <ClausePicker fleet={fleet}/> }
+    for fleet in fleets_top_down { <ClausePicker fleet={fleet}/> }
     // A button that was really disabled would drop the keyboard's focus as soon as it was pressed.
     <button aria-disabled={not desk.draft.has_exceptions()} on.click={desk.clear_exceptions()}>
       "Clear exceptions"

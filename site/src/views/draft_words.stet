@@ -1,7 +1,7 @@
 // How a draft is put into words.
 import ../desk
 import ../rules/draft { Draft }
-import ../rules/fleet { Fleet }
+import ../rules/fleet { Fleet, fleets_top_down }
 import ./words { days }
 
 pub const covers_corrections_label = "Deadlines cover corrections"
@@ -27,7 +27,7 @@ pub fn deadline_text(draft: Draft, fleet: Fleet) -> Text {
 fn fine_print(draft: Draft) -> Text? {
   var sentences = List<Text>()
   if draft.has_exceptions() {
-    excepted = Fleet.all.reversed().filter(fleet => draft.clause(fleet) != :general)
+    excepted = fleets_top_down.filter(fleet => draft.clause(fleet) != :general)
     sentences.push("Exceptions: {excepted.map(fleet => deadline_text(draft, fleet)).join(", ")}")
   }
 

@@ -5,7 +5,7 @@ import ../desk
 import ../rules/calendar { full_date, short_date }
 import ../rules/curves { Curve, Curves }
 import ../rules/delays { learn }
-import ../rules/fleet { Fleet }
+import ../rules/fleet { Fleet, fleets_top_down }
 import ../rules/season { Terms }
 import ./words { days, tonnes }
 
@@ -21,9 +21,9 @@ fn line_for(fleet: Fleet?, delay: Int?, curve: Curve, day: Int) -> Line {
 fn lines(terms: Terms, curves: Curves) -> List<Line> {
   day = desk.through - terms.opens
   var found = List<Line>()
-  for at, fleet in reverse Fleet.all {
+  for fleet in fleets_top_down {
     delay = learn(desk.archive, fleet, terms.year)?.median()
-    found.push(line_for(fleet, delay, curves.fleets[at], day))
+    found.push(line_for(fleet, delay, curves.fleets[Int(fleet)], day))
   }
 
   found + [line_for(none, none, curves.overall, day)]

@@ -3,7 +3,7 @@ import fields
 import extra/data_table
 import ../desk
 import ../rules/draft { Draft }
-import ../rules/fleet { Fleet }
+import ../rules/fleet { fleets_top_down }
 import ../rules/stakes { Stakes, stakes }
 import ../rules/treaty { Bargain, bargain }
 import ./draft_words { clause_text, covers_corrections_label, covers_text }
@@ -35,7 +35,7 @@ fn wordings(draft: Draft, rival: Draft) -> List<Line> {
   var lines = [
     Line { name: "General deadline", draft: days(draft.general), rival: days(rival.general) },
   ].list()
-  for fleet in Fleet.all.reversed() {
+  for fleet in fleets_top_down {
     if draft.clause(fleet) == :general and rival.clause(fleet) == :general { continue }
     lines.push(Line {
       name: "{fleet.short}'s terms",
@@ -77,10 +77,9 @@ fn totals(draft: Bargain, rival: Bargain) -> List<Line> {
 
 fn given_up(draft: Stakes, rival: Stakes) -> List<Line> {
   var lines = List<Line>()
-  for at, fleet in reverse Fleet.all {
-    lines.push(
-      weights("{fleet.short} gives up", draft.fleets[at].gives_up, rival.fleets[at].gives_up)
-    )
+  for fleet in fleets_top_down {
+    (under_draft, under_rival) = (draft.fleets[Int(fleet)], rival.fleets[Int(fleet)])
+    lines.push(weights("{fleet.short} gives up", under_draft.gives_up, under_rival.gives_up))
   }
 
   lines + [weights("All fleets give up", draft.overall.gives_up, rival.overall.gives_up)]

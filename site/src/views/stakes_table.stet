@@ -2,7 +2,7 @@
 import fields
 import extra/data_table
 import ../desk
-import ../rules/fleet { Fleet }
+import ../rules/fleet { Fleet, fleets_top_down }
 import ../rules/stakes { Stake, Stakes, costs_of_exempting }
 import ./draft_words { FinePrint }
 import ./words { percent, signed_tonnes, tonnes }
@@ -18,7 +18,10 @@ fn line_for(fleet: Fleet?, stake: Stake, if_exempt: Int?) -> Line {
 
 fn lines(stakes: Stakes, costs: [Int]) -> List<Line> {
   var found = List<Line>()
-  for at, fleet in reverse Fleet.all { found.push(line_for(fleet, stakes.fleets[at], costs[at])) }
+  for fleet in fleets_top_down {
+    found.push(line_for(fleet, stakes.fleets[Int(fleet)], costs[Int(fleet)]))
+  }
+
   found + [line_for(none, stakes.overall, none)]
 }
 

@@ -123,10 +123,13 @@ view Bars(actual: Bargain) {
   </p>
 }
 
+// The longest bar takes this much of its track, which leaves room for the figure after it.
+const longest_bar_share = 0.7
+
 view Bar(name: Str, found: Bargain, most: Int) {
   <span class="name">{name}</span>
   <span class="track">
-    <i style.width="{0.7 * F64(percent(found.overshoot, most))}%"></i>
+    <i style.width="{longest_bar_share * F64(percent(found.overshoot, most))}%"></i>
     <span class="remaining">{tonnes(found.overshoot)}</span>
   </span>
   <span class="hurried">"{percent(found.hurried, found.reports)}%"</span>
