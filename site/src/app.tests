@@ -3,6 +3,23 @@ import ./page_helpers { the_box }
 
 with test_tabs
 
+test "the example in README.md runs as shown" {
+  tab = open_tab("/?known=2026-12-31&deadline=7")
+  expect tab.is_visible("The 2021 season")
+  expect tab.texts(css(".closed, .verdicts .headline b"))
+    == ["Closed 24 Jul", "5,062 t", "Closes 27 Jun"]
+  expect tab.has_text(css(".effect"), "an overshoot of 1,650 t")
+
+  tab.click("Keep the draft as the rival")
+  tab.click(css(".bar .name", text: "30 days"))
+  expect tab.texts(css(".comparison tbody tr"))[..4] == [
+    "General deadline 30 days 7 days",
+    "Overshoot that remains 48,980 t 22,181 t +26,799 t",
+    "Reports hurried 31% 55%",
+    "Meridian gives up 7,351 t 15,356 t −8,005 t",
+  ]
+}
+
 test "the page fits a phone" {
   tab = open_tab("/")
   tab.resize(360, 740)
