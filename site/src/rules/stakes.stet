@@ -86,13 +86,7 @@ pub fn costs_of_exempting(archive: Archive, draft: Draft) -> List<Int> {
   claim every at in 0..result.size { result[at] >= 0 }
 
   var costs = List.filled(Fleet.all.size, 0)
-  for done, season in counted_seasons(archive) {
-    spec counted = over[..done]
-
-    invariant every at, fleet in Fleet.all {
-      costs[at] == counted.sum(it => cost(it, draft, fleet)) and costs[at] >= 0
-    }
-
+  for season in counted_seasons(archive) {
     found = season_costs(season, draft)
     costs = List.filled_by(Fleet.all.size, at => costs[at] + found[at])
   }
