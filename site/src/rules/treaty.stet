@@ -21,11 +21,15 @@ pub fn counted_seasons(archive: Archive) -> List<read Season> {
 
 // Whether a first report missed its own fleet's deadline.
 pub fn is_late(landing: Landing, draft: Draft?) -> Bool {
-  claim result
-    == (draft?.deadline(landing.fleet) is some(days)
-      and landing.fished + days < landing.report.received)
-
   draft?.deadline(landing.fleet) is some(days) and days < landing.delay()
+}
+
+fn count_late(season: Season, draft: Draft?) -> Int {
+  claim result == season.landings.count(
+    it => draft?.deadline(it.fleet) is some(days) and it.fished + days < it.report.received
+  )
+
+  season.landings.count(it => is_late(it, draft))
 }
 
 // The two sides of the bargain: the overshoot that remains, and how many reports it hurries.
@@ -48,7 +52,7 @@ pub fn bargain(archive: Archive, draft: Draft?) -> Bargain {
     total.seasons += 1
     total.overshoot += outcome(season, draft).overshoot
     total.reports += season.landings.size
-    total.hurried += season.landings.count(it => is_late(it, draft))
+    total.hurried += count_late(season, draft)
   }
 
   total
